@@ -19,6 +19,8 @@ pub spec fn is_beyond_backup(home: Id, candidates: [Candidate]) -> Bool {
   every candidate in candidates { not (candidate.has_backup and candidate.reaches.has(home)) }
 }
 
+// Returns candidates that cover all the homes that any of them reaches, with none to spare. One
+// that's on a battery is only chosen for a home that's beyond those with backup power.
 pub fn choose(candidates: [Candidate]) -> List<Candidate> {
   claim every repeater in result { candidates.has(repeater) }
   claim every candidate in candidates {
@@ -33,7 +35,50 @@ pub fn choose(candidates: [Candidate]) -> List<Candidate> {
     repeater.has_backup or any home in repeater.reaches { is_beyond_backup(home, candidates) }
   }
 
-  drop_redundant(candidates.sorted_by(candidate => Int(candidate.has_backup)))
+  // The shortlist only keeps the answer short. The rules above hold whatever is on it.
+  favored = shortlist(candidates)
+  drop_redundant(
+    candidates.sorted_by(candidate => (Int(candidate.has_backup), Int(favored.has(candidate.id))))
+  )
+}
+
+// Guesses at a small cover, since finding the smallest takes exponential time. The batteries come
+// first, for the homes that only they reach, so that backup power is only asked for what's left.
+fn shortlist(candidates: [Candidate]) -> Set<Id> {
+  backups = candidates.filter(candidate => candidate.has_backup)
+  batteries = candidates.filter(candidate => not candidate.has_backup)
+  within_backup = homes_reached(backups)
+  needed_batteries = greedy_cover(batteries, homes_reached(batteries).difference(within_backup))
+  needed_backups = greedy_cover(backups, within_backup.difference(homes_reached(needed_batteries)))
+  Set.of((needed_batteries + needed_backups).map(candidate => candidate.id))
+}
+
+fn homes_reached(candidates: [Candidate]) -> Set<Id> {
+  var homes = Set<Id>()
+  for candidate in candidates { homes.extend(candidate.reaches) }
+  homes
+}
+
+// Takes each candidate that's the only way to one of the homes, and then whichever covers the most
+// that are left. The earlier candidate wins a tie.
+fn greedy_cover(candidates: [Candidate], take homes: Set<Id>) -> List<Candidate> {
+  var ways_to = Map<Id, Int>()
+  for candidate in candidates {
+    for home in candidate.reaches {
+      if homes.has(home) { ways_to.increment(home) }
+    }
+  }
+
+  var chosen = candidates.filter(candidate => candidate.reaches.any(home => ways_to.get(home) == 1))
+  homes.remove_all(homes_reached(chosen))
+  while not homes.is_empty() {
+    best = candidates.min_by(candidate => -candidate.reaches.count(home => homes.has(home)))
+      else panic("some candidate reaches each home")
+    for home in best.reaches { homes.swap_remove(home) }
+    chosen.push(best)
+  }
+
+  chosen
 }
 
 // Goes through the candidates in order, and drops each one that those still left can do without.

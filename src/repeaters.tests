@@ -30,3 +30,55 @@ test "two homes with backup power are preferred to one on a battery" {
 test "a battery that has to repeat anyway makes a home with backup power redundant" {
   expect chosen_ids([backup(1, [10]), battery(2, [10, 11])]) == [2]
 }
+
+test "one neighbor that reaches everyone is preferred to several, wherever it's listed" {
+  var candidates: List<Candidate> = [battery(1, [10]), battery(2, [11]), battery(3, [12])]
+  candidates.insert(each(0..=3), battery(4, [10, 11, 12]))
+  expect chosen_ids(candidates) == [4]
+}
+
+test "the only way to a home is taken before the neighbor that reaches the most" {
+  candidates = [
+    battery(1, [10, 11, 12, 13]),
+    battery(2, [14]),
+    battery(3, [12, 13, 14]),
+    battery(4, [10, 11, 15]),
+  ]
+  expect chosen_ids(candidates) == [3, 4]
+}
+
+test "backup power is only asked for the homes that the batteries leave" {
+  candidates = [
+    backup(1, [10, 11, 12]),
+    backup(2, [10, 11, 13]),
+    backup(3, [12, 13]),
+    battery(4, [10, 11, 14]),
+  ]
+  expect chosen_ids(candidates) == [3, 4]
+}
+
+test "the earlier neighbor wins a tie" {
+  expect chosen_ids([backup(1, [10]), backup(2, [10]), backup(3, [10])]) == [1]
+}
+
+// With so few homes, the generated neighbors overlap.
+type FewHomes = Int where 0 <= it < 8
+
+fn union_of(candidates: [Candidate]) -> Set<Id> {
+  Set.of(candidates.flat_map(candidate => copy candidate.reaches))
+}
+
+test "the choice covers everyone, and no longer does if anyone is removed" (
+  neighbors: List<(Bool, List<FewHomes>)>,
+) {
+  var candidates = List<Candidate>()
+  for id, (has_backup, homes) in neighbors {
+    candidates.push(Candidate { id, has_backup, reaches: homes.map(home => Id(home)) })
+  }
+
+  chosen = choose(candidates)
+  expect union_of(chosen) == union_of(candidates)
+  for removed in chosen {
+    expect union_of(chosen.filter(other => other.id != removed.id)) != union_of(chosen)
+  }
+}
