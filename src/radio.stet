@@ -1,0 +1,173 @@
+// The rules that each radio follows. A radio knows nothing but what it has heard, and has no clock
+// apart from its own greetings.
+import ./repeaters { Candidate, Id }
+
+// A neighbor is forgotten when it has missed this many greetings in a row.
+pub const missed_greetings_limit = 3
+
+// What a radio runs on. One that's unwilling sends and receives, but never repeats.
+pub type Power = backup | battery | unwilling
+
+pub data Greeting {
+  sender: Id,
+  power: Power,
+  one_way: List<Id>,  // The sender hears these, but doesn't know that they hear it.
+  two_way: List<Id>,
+  repeaters: List<Id>,
+}
+
+// `age` counts the times that this radio has greeted since it heard `greeting`.
+pub data Neighbor { greeting: Frozen<Greeting>, age: Size }
+
+pub type Radio { pub readonly id: Id, pub power: Power, neighbors: Map<Id, Neighbor> = Map() }
+
+pub fn Radio.new(id: Id, power: Power) -> Radio { Radio { id, power } }
+
+// Says that this radio hears `other`, and that the last greeting from `other` says the same of it.
+spec fn Radio.is_two_way(self, other: Id) -> Bool {
+  @neighbors.get(other) is some(neighbor)
+    and (neighbor.greeting.one_way.has(@id) or neighbor.greeting.two_way.has(@id))
+}
+
+// Says that `home` is two hops away, and that `repeater` is willing and has two-way links to both
+// this radio and `home`.
+spec fn Radio.covers(self, repeater: Id, home: Id) -> Bool {
+  @is_two_way(repeater)
+    and @neighbors[repeater].greeting.power != :unwilling
+    and @neighbors[repeater].greeting.two_way.has(home)
+    and home != @id
+    and not @is_two_way(home)
+}
+
+spec fn Radio.has_backup(self, other: Id) -> Bool {
+  @neighbors.get(other) is some(neighbor) and neighbor.greeting.power == :backup
+}
+
+spec fn Radio.is_beyond_backup(self, home: Id) -> Bool {
+  every other: Id { not (@has_backup(other) and @covers(other, home)) }
+}
+
+pub fn Radio.hear_greeting(edit self, greeting: Frozen<Greeting>) {
+  claim @neighbors.get(greeting.sender) == Neighbor { greeting, age: 0 }
+  claim every other: Id {
+    other == greeting.sender or @neighbors.get(other) == (old @neighbors).get(other)
+  }
+
+  @neighbors[greeting.sender] = Neighbor { greeting, age: 0 }
+}
+
+// Call this once in each round. It forgets the neighbors that have gone quiet, and chooses the
+// repeaters again from those that are left.
+pub fn Radio.greet(edit self) -> Greeting {
+  claim every other: Id {
+    @neighbors.has(other)
+      == ((old @neighbors).get(other) is some(neighbor) and neighbor.age < missed_greetings_limit)
+  }
+
+  claim every other, neighbor in @neighbors {
+    neighbor.greeting == (old @neighbors)[other].greeting
+  }
+
+  claim result == @greeting()
+
+  @neighbors.retain((_, neighbor) => neighbor.age < missed_greetings_limit)
+  for _, edit neighbor in @neighbors { neighbor.age += 1 }
+  @greeting()
+}
+
+fn Radio.greeting(self) -> Greeting {
+  claim result.sender == @id and result.power == @power
+  claim every other: Id { result.two_way.has(other) == @is_two_way(other) }
+  claim every other: Id {
+    result.one_way.has(other) == (@neighbors.has(other) and not @is_two_way(other))
+  }
+
+  // Every home that a neighbor could cover is covered.
+  claim every neighbor: Id, home: Id {
+    if @covers(neighbor, home) {
+      any repeater in result.repeaters { @covers(repeater, home) }
+    }
+  }
+
+  // Each repeater covers a home that no other does.
+  claim every at in 0..result.repeaters.size {
+    any home: Id {
+      every other in 0..result.repeaters.size {
+        @covers(result.repeaters[other], home) == (other == at)
+      }
+    }
+  }
+
+  // A repeater on a battery covers a home that no neighbor with backup power does.
+  claim every repeater in result.repeaters {
+    @has_backup(repeater) or any home: Id { @covers(repeater, home) and @is_beyond_backup(home) }
+  }
+
+  // Nobody is appointed who has refused, or who isn't known to hear the appointment.
+  claim every repeater in result.repeaters {
+    @is_two_way(repeater) and @neighbors[repeater].greeting.power != :unwilling
+  }
+
+  one_way = @neighbors.keys().filter(other => not @hears_me(other)).sorted()
+  two_way = @neighbors.keys().filter(other => @hears_me(other)).sorted()
+  candidates = @candidates(two_way)
+  chosen = repeaters.choose(candidates)
+  appointed = chosen.map(repeater => repeater.id)
+  prove every at in 0..chosen.size {
+    @is_described_by(chosen[at]) and appointed[at] == chosen[at].id
+  }
+
+  prove every neighbor: Id, home: Id {
+    if @covers(neighbor, home) {
+      any candidate in candidates { candidate.id == neighbor and candidate.reaches.has(home) }
+    }
+  }
+
+  prove every neighbor: Id, home: Id {
+    if @covers(neighbor, home) { repeaters.is_covered(home, chosen) }
+  }
+
+  prove every home: Id {
+    if repeaters.is_beyond_backup(home, candidates) { @is_beyond_backup(home) }
+  }
+
+  prove every repeater in chosen {
+    @has_backup(repeater.id)
+      or any home in repeater.reaches { @covers(repeater.id, home) and @is_beyond_backup(home) }
+  }
+
+  Greeting { sender: @id, power: @power, one_way, two_way, repeaters: appointed }
+}
+
+fn Radio.hears_me(self, other: Id) -> Bool {
+  claim result == @is_two_way(other)
+
+  neighbor = @neighbors.get(other) else return false
+  neighbor.greeting.two_way.has(@id) or neighbor.greeting.one_way.has(@id)
+}
+
+// Says that `candidate` is a true account of a willing two-way neighbor.
+spec fn Radio.is_described_by(self, candidate: Candidate) -> Bool {
+  @is_two_way(candidate.id)
+    and @neighbors[candidate.id].greeting.power != :unwilling
+    and candidate.has_backup == @has_backup(candidate.id)
+    and every home: Id { candidate.reaches.has(home) == @covers(candidate.id, home) }
+}
+
+fn Radio.candidates(self, two_way: [Id]) -> List<Candidate> {
+  proved require every other: Id { two_way.has(other) == @is_two_way(other) }
+  claim every candidate in result { @is_described_by(candidate) }
+  claim every id in two_way {
+    @neighbors[id].greeting.power == :unwilling or any candidate in result { candidate.id == id }
+  }
+
+  nearby = Set.of(two_way)
+  two_way.filter(id => @neighbors[id].greeting.power != :unwilling).map(id => {
+    greeting = @neighbors[id].greeting
+    Candidate {
+      id,
+      has_backup: greeting.power == :backup,
+      reaches: greeting.two_way.filter(home => home != @id and not nearby.has(home)),
+    }
+  })
+}

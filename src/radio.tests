@@ -1,0 +1,73 @@
+const me: Id = 0
+
+// A greeting from a neighbor that has two-way links to `two_way`.
+fn from(sender: Id, power: Power, take two_way: List<Id>) -> Greeting {
+  Greeting { sender, power, one_way: [], two_way, repeaters: [] }
+}
+
+fn radio_that_heard(greetings: [Greeting]) -> Radio {
+  var radio = Radio.new(me, :battery)
+  for greeting in greetings { radio.hear_greeting(Frozen.of(greeting)) }
+  radio
+}
+
+fn appointed_after(greetings: [Greeting]) -> List<Id> {
+  var radio = radio_that_heard(greetings)
+  radio.greet().repeaters.sorted()
+}
+
+test "a link is two-way once each radio has heard the other list it" {
+  var ada = Radio.new(0, :battery), bo = Radio.new(1, :backup)
+  bo.hear_greeting(Frozen.of(ada.greet()))
+  reply = bo.greet()
+  expect reply == Greeting { sender: 1, power: :backup, one_way: [0], two_way: [], repeaters: [] }
+
+  ada.hear_greeting(Frozen.of(reply))
+  confirmation = ada.greet()
+  expect confirmation.one_way == [] and confirmation.two_way == [1]
+
+  bo.hear_greeting(Frozen.of(confirmation))
+  expect bo.greet().two_way == [0]
+}
+
+test "a neighbor that doesn't hear me covers nobody" {
+  expect appointed_after([from(1, :backup, [5]), from(2, :battery, [me, 5])]) == [2]
+}
+
+test "a home that a neighbor only hears isn't covered by it" {
+  only_hears = Greeting { ..from(1, :backup, [me]), one_way: [5] }
+  expect appointed_after([only_hears, from(2, :battery, [me, 5])]) == [2]
+}
+
+test "a home that I only hear still needs a repeater" {
+  expect appointed_after([from(1, :battery, [me, 2]), from(2, :battery, [1])]) == [1]
+}
+
+test "neither I nor my two-way neighbors need a repeater" {
+  expect appointed_after([from(1, :backup, [me, 2]), from(2, :backup, [me, 1])]) == []
+}
+
+test "an unwilling neighbor isn't appointed, even if it's the only way to a home" {
+  expect appointed_after([from(1, :unwilling, [me, 5])]) == []
+}
+
+test "the choice follows a neighbor's power" {
+  expect appointed_after([from(1, :battery, [me, 5]), from(2, :backup, [me, 5])]) == [2]
+  expect appointed_after([
+    from(2, :backup, [me, 5]),
+    from(1, :battery, [me, 5]),
+    from(2, :unwilling, [me, 5]),
+  ]) == [1]
+}
+
+test "the lowest id wins a tie, whoever was heard first" {
+  expect appointed_after([from(2, :battery, [me, 5]), from(1, :battery, [me, 5])]) == [1]
+}
+
+test "a repeater is replaced when it has missed three greetings" {
+  var radio = radio_that_heard([from(1, :backup, [me, 5])])
+  for missed in 0..=3 {
+    radio.hear_greeting(Frozen.of(from(2, :battery, [me, 5])))
+    expect radio.greet().repeaters == if missed < 3 { [1] } else { [2] }
+  }
+}
