@@ -16,10 +16,22 @@ pub data Greeting {
   repeaters: List<Id>,
 }
 
+// Tells one message from another. Every copy of a message has the same one.
+pub type MessageId = Size
+
 // `age` counts the times that this radio has greeted since it heard `greeting`.
 pub data Neighbor { greeting: Frozen<Greeting>, age: Size }
 
-pub type Radio { pub readonly id: Id, pub power: Power, neighbors: Map<Id, Neighbor> = Map() }
+pub type Radio {
+  pub readonly id: Id,
+  pub power: Power,
+  neighbors: Map<Id, Neighbor> = Map(),
+  decided: Set<MessageId> = Set(),  // the messages that this radio won't transmit again
+}
+  // No decision is forgotten, so no message is transmitted twice.
+  claim every method {
+    every message in old @decided { @decided.has(message) }
+  }
 
 pub fn Radio.new(id: Id, power: Power) -> Radio { Radio { id, power } }
 
@@ -137,6 +149,31 @@ fn Radio.greeting(self) -> Greeting {
   }
 
   Greeting { sender: @id, power: @power, one_way, two_way, repeaters: appointed }
+}
+
+// Call this as the radio sends a message of its own, so that it doesn't repeat the echo.
+pub fn Radio.send(edit self, message: MessageId) {
+  claim @decided.has(message)
+
+  @decided.add(message)
+}
+
+// Returns whether to repeat a message that was just heard from `transmitter`.
+//
+// The first copy over a two-way link decides. If that transmitter didn't appoint this radio, its
+// own repeaters cover all of this radio's neighbors, so a later request would add nothing. A copy
+// over a one-way link gives no such assurance, and so mustn't decide.
+pub fn Radio.hear_message(edit self, message: MessageId, transmitter: Id) -> Bool {
+  claim result
+    == (not (old @decided).has(message)
+      and @power != :unwilling
+      and @is_two_way(transmitter)
+      and @neighbors[transmitter].greeting.repeaters.has(@id))
+  claim @decided.has(message) == ((old @decided).has(message) or @is_two_way(transmitter))
+
+  if @decided.has(message) or not @hears_me(transmitter) { return false }
+  @decided.add(message)
+  @power != :unwilling and @neighbors[transmitter].greeting.repeaters.has(@id)
 }
 
 fn Radio.hears_me(self, other: Id) -> Bool {

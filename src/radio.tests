@@ -71,3 +71,45 @@ test "a repeater is replaced when it has missed three greetings" {
     expect radio.greet().repeaters == if missed < 3 { [1] } else { [2] }
   }
 }
+
+fn appointing_me(sender: Id) -> Greeting {
+  Greeting { ..from(sender, :battery, [me]), repeaters: [me] }
+}
+
+test "a repeater repeats each message once" {
+  var radio = radio_that_heard([appointing_me(1), appointing_me(2)])
+  expect radio.hear_message(7, 1)
+  expect not radio.hear_message(7, 1)
+  expect not radio.hear_message(7, 2)
+  expect radio.hear_message(8, 2)
+}
+
+test "the first copy over a two-way link decides" {
+  var radio = radio_that_heard([appointing_me(1), from(2, :battery, [me])])
+  expect not radio.hear_message(7, 2)
+  expect not radio.hear_message(7, 1)
+}
+
+test "a copy over a one-way link, or from a stranger, leaves the decision open" {
+  var radio = radio_that_heard([appointing_me(1), from(2, :battery, [])])
+  expect not radio.hear_message(7, 2)
+  expect not radio.hear_message(7, 3)
+  expect radio.hear_message(7, 1)
+}
+
+test "a radio doesn't repeat its own message" {
+  var radio = radio_that_heard([appointing_me(1)])
+  radio.send(7)
+  expect not radio.hear_message(7, 1)
+}
+
+test "a radio stops repeating as soon as it's unwilling" {
+  var radio = radio_that_heard([appointing_me(1)])
+  radio.power = :unwilling
+  expect not radio.hear_message(7, 1)
+}
+
+test "an appointment ends with the next greeting that leaves it out" {
+  var radio = radio_that_heard([appointing_me(1), from(1, :battery, [me])])
+  expect not radio.hear_message(7, 1)
+}
