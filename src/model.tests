@@ -56,3 +56,18 @@ pub fn World.covered(self, home: Id, repeaters: [Id]) -> List<Id> {
     })
   })
 }
+
+// The other homes that `sender` has a path to through willing radios, where each hop passes
+// `is_hop`.
+pub fn World.joined_to(self, sender: Id, is_hop: fn(Id, Id) -> Bool) -> Set<Id> {
+  var joined = Set<Id>()
+  for _ in 0..home_count {
+    for from in homes() {
+      if from == sender or (joined.has(from) and @is_willing(from)) {
+        joined.extend(homes().filter(to => to != sender and is_hop(from, to)))
+      }
+    }
+  }
+
+  joined
+}

@@ -85,3 +85,73 @@ test "a radio that's switched off and on again knows nobody" {
   network.set_power(0, :battery)
   expect network.greet(0) is some(greeting) and greeting.two_way == [] and greeting.repeaters == []
 }
+
+fn repeaters_of(outcome: Spread) -> List<Id> { outcome.repeats.map(repeat => repeat.repeater) }
+
+test "once the radios settle, a message reaches everyone on a willing two-way path" (seed: u32) {
+  var rng = random.new(seed), world = World.new(), network = Network.new(model.home_count)
+  stir(edit world, edit network, edit rng)
+  appointed = settle(edit network, edit rng)
+  for sender in homes().filter(home => world.is_on(home)) {
+    outcome = network.send(sender)
+    expect outcome.reached.has_all(
+      world.joined_to(sender, (from, to) => world.is_two_way(from, to))
+    )
+    expect outcome.repeats.all(repeat => appointed[repeat.heard_from].has(repeat.repeater))
+  }
+}
+
+test "even with stale beliefs, only radios that flooding would use repeat, once each" (seed: u32) {
+  var rng = random.new(seed), world = World.new(), network = Network.new(model.home_count)
+  stir(edit world, edit network, edit rng)
+  for sender in homes().filter(home => world.is_on(home)) {
+    in_reach = world.joined_to(sender, (from, to) => world.hears(to, from))
+    flooded = network.flood(sender)
+    expect flooded.reached == in_reach
+    expect repeaters_of(flooded).sorted()
+      == in_reach.keys().filter(home => world.is_willing(home)).sorted()
+
+    outcome = network.send(sender)
+    repeated = repeaters_of(outcome)
+    expect Set.of(repeated).size == repeated.size
+    expect Set.of(repeaters_of(flooded)).has_all(Set.of(repeated))
+
+    heard = homes().filter(home => (repeated + [sender]).any(from => world.hears(home, from)))
+    expect outcome.reached == Set.of(heard.filter(home => home != sender))
+  }
+}
+
+fn settled_diamond() -> Network {
+  var network = diamond()
+  for _ in 0..rounds_to_settle { _ = greet_all(edit network, [0, 1, 2, 3]) }
+  network
+}
+
+test "one repeat does the work of three" {
+  var network = settled_diamond()
+  expect network.send(0)
+    == Spread { reached: Set.of([1, 2, 3]), repeats: [Repeat { repeater: 1, heard_from: 0 }] }
+  expect repeaters_of(network.flood(0)) == [1, 2, 3]
+}
+
+fn misses_from_0(edit network: Network) -> List<(Id, Miss)> {
+  outcome = network.send(0)
+  network.misses(0, outcome.reached)
+}
+
+test "each miss has its reason" {
+  var network = settled_diamond()
+  expect misses_from_0(edit network) == []
+
+  network.set_power(1, none)
+  expect misses_from_0(edit network) == [(1, :off), (3, :not_caught_up)]
+
+  network.links.set(2, 3, :one_way)
+  expect misses_from_0(edit network) == [(1, :off), (3, :one_way)]
+
+  network.set_power(2, :unwilling)
+  expect misses_from_0(edit network) == [(1, :off), (3, :beyond_unwilling)]
+
+  network.links.set(3, 2, :one_way)
+  expect misses_from_0(edit network) == [(1, :off), (3, :out_of_reach)]
+}
