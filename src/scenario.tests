@@ -1,0 +1,62 @@
+const three_homes = "home Ada backup\nhome Bo unwilling\nhome Cy off\n"
+
+test "homes and links are read, whatever the spacing and line endings" {
+  text = "\u{FEFF}# A street\r\n\r\n{three_homes}  link Ada\tBo   Cy \r\noneway Cy Bo\ncut Ada Cy"
+  expect parse(text) == Scenario {
+    homes: [
+      Home { name: "Ada", power: :backup },
+      Home { name: "Bo", power: :unwilling },
+      Home { name: "Cy", power: none },
+    ],
+    links: [
+      LinkChange { from: 0, to: 1, link: :two_way },
+      LinkChange { from: 0, to: 2, link: :two_way },
+      LinkChange { from: 2, to: 1, link: :one_way },
+      LinkChange { from: 0, to: 2, link: :cut },
+    ],
+  }
+}
+
+test "events are put in order of time, and ties keep the file's order" {
+  events = """
+    at 1h30m wait
+    at 5m set Cy battery
+    at 5m send Cy Water at  #4, ask for Zoë
+    at 0s oneway Bo Ada
+    """
+  expect parse(three_homes + events).events == [
+    Event { time: 0s, action: :set_link(LinkChange { from: 1, to: 0, link: :one_way }) },
+    Event { time: 5m, action: :set_power(2, :battery) },
+    Event { time: 5m, action: :send(2, "Water at  #4, ask for Zoë") },
+    Event { time: 90m, action: :wait },
+  ]
+}
+
+fn problem_with(line: Str) -> Text {
+  _ = parse(three_homes + line) catch e { return e.problem }
+  "no problem"
+}
+
+test problem_with {
+  "house Di backup"    => `expected home, link, oneway, cut or at, but found "house"`
+  "home"               => "expected a name, but the line ends"
+  "home Ada battery"   => "there's already a home called Ada"
+  "home Di solar"      => `expected backup, battery, unwilling or off, but found "solar"`
+  "home Di backup too" => `expected the end of the line, but found "too"`
+  "link Ada"           => "expected a home's name, but the line ends"
+  "link Ada ada"       => "no home called ada comes before this line"
+  "link Ada Bo Ada"    => "a home can't have a link to itself"
+  "at 5 wait"          => `expected a time from the start, such as 90s or 1h30m, but found "5"`
+  "at -5m wait"        => `expected a time from the start, such as 90s or 1h30m, but found "-5m"`
+  "at 99999y wait"     => `expected a time from the start, such as 90s or 1h30m, but found "99999y"`
+  "at 5m"              => "expected an event, but the line ends"
+  "at 5m shout Ada"    => `expected send, set, link, oneway, cut or wait, but found "shout"`
+  "at 5m send Ada "    => "expected a message, but the line ends"
+}
+
+test "a mistake is reported with its line's number" {
+  expect parse(concat(["# A street\n\nhome ", [u8(0xFF)], " backup"])) fails InvalidLine {
+    number: 3,
+    problem: "the line isn't UTF-8",
+  }
+}
