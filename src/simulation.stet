@@ -1,0 +1,128 @@
+// Plays a scenario on the network, and records what happens.
+import ./airtime
+import ./network { Miss, Network, Repeat, Spread }
+import ./radio { Power }
+import ./repeaters { Id }
+import ./scenario { Action, LinkChange, Scenario }
+
+// The time between one greeting from a radio and its next.
+pub type Interval = Duration where it >= 1s, "has to be at least 1s"
+
+// What one way of spreading a message achieved and cost. `bytes` includes the first transmission.
+pub data Tally { reached: Int, repeats: Int, battery_repeats: Int, bytes: Int }
+
+pub data Delivery {
+  repeats: List<Repeat>,
+  misses: List<(Id, Miss)>,
+  by_repeaters: Tally,
+  by_flooding: Tally,
+}
+
+pub type Happening =
+  | power_set(home: Id, power: Power?)
+  | link_set(LinkChange)
+  | appointed(home: Id, repeaters: List<Id>, before: List<Id>)
+  | sent(sender: Id, text: Text, delivery: Delivery)
+  | not_sent(sender: Id, text: Text)
+
+pub data Entry { time: Duration, happening: Happening }
+
+pub data History {
+  first_repeaters: List<List<Id>> = [],
+  entries: List<Entry> = [],
+  greeting_bytes: i128 = 0,
+}
+
+pub fn run(plan: Scenario, interval: Interval) -> History {
+  var simulation = Simulation.new(plan, interval)
+  for event in plan.events {
+    simulation.greet_until(event.time)
+    simulation.act(event.time, event.action)
+  }
+
+  take simulation.history
+}
+
+// The radios take turns to greet, in the order of their ids and spaced evenly over each interval.
+type Simulation {
+  network: Network,
+  interval: Interval,
+  appointed: List<List<Id>>,  // each radio's repeaters, as it last announced them
+  turns_taken: i128 = 0,
+  history: History,
+}
+
+// The radios have been on for a while when the clock starts, so they already have their repeaters.
+fn Simulation.new(plan: Scenario, interval: Interval) -> Simulation {
+  var net = Network.new(plan.homes.size), appointed = List.filled(plan.homes.size, List<Id>())
+  for id, home in plan.homes { net.set_power(id, home.power) }
+  for change in plan.links { net.links.set(change.from, change.to, change.link) }
+  for _ in 0..network.rounds_to_settle {
+    for home in 0..plan.homes.size {
+      if net.greet(home) is some(greeting) { appointed[home] = greeting.repeaters.sorted() }
+    }
+  }
+
+  Simulation { network: net, interval, history: History { first_repeaters: appointed }, appointed }
+}
+
+fn Simulation.turns_per_round(self) -> i128 { @appointed.size }
+
+// A greeting that's due exactly at `time` waits, so it comes after the events at that time.
+fn Simulation.greet_until(edit self, time: Duration) {
+  interval = i128(@interval.micros())
+  due = (i128(time.micros()) * @turns_per_round() + interval - 1) / interval
+  while @turns_taken < due { @take_turn() }
+}
+
+fn Simulation.take_turn(edit self) {
+  home = Id(@turns_taken % @turns_per_round())
+  time = 1us * Int(@turns_taken * i128(@interval.micros()) / @turns_per_round())
+  @turns_taken += 1
+  greeting = @network.greet(home) else return
+  @history.greeting_bytes += airtime.greeting_bytes(greeting)
+
+  chosen = greeting.repeaters.sorted()
+  if chosen != @appointed[home] {
+    before = replace(edit @appointed[home], chosen)
+    @history.entries.push(Entry { time, happening: :appointed(home, chosen, before) })
+  }
+}
+
+fn Simulation.act(edit self, time: Duration, action: Action) {
+  happening: Happening = match action {
+    :set_power(home, power) => {
+      @network.set_power(home, power)
+      if power is none { @appointed[home].clear() }
+      :power_set(home, power)
+    }
+    :set_link(change) => {
+      @network.links.set(change.from, change.to, change.link)
+      :link_set(change)
+    }
+    :send(sender, text) if @network.power(sender) is none => :not_sent(sender, text)
+    :send(sender, text) => :sent(sender, text, @deliver(sender, text))
+    :wait => return
+  }
+
+  @history.entries.push(Entry { time, happening })
+}
+
+fn Simulation.deliver(edit self, sender: Id, text: Str) -> Delivery {
+  spread = @network.send(sender)
+  Delivery {
+    misses: @network.misses(sender, spread.reached),
+    by_repeaters: @tally(spread, text),
+    by_flooding: @tally(@network.flood(sender), text),
+    repeats: spread.repeats,
+  }
+}
+
+fn Simulation.tally(self, spread: Spread, text: Str) -> Tally {
+  Tally {
+    reached: spread.reached.size,
+    repeats: spread.repeats.size,
+    battery_repeats: spread.repeats.count(repeat => @network.power(repeat.repeater) == :battery),
+    bytes: (1 + spread.repeats.size) * airtime.message_bytes(text),
+  }
+}

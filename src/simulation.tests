@@ -1,0 +1,54 @@
+// With a greeting every 4m, Ada greets at 0m, Bo at 1m, Cy at 2m and Di at 3m.
+const diamond = """
+  home Ada battery
+  home Bo backup
+  home Cy battery
+  home Di battery
+  link Ada Bo Cy
+  link Di Bo Cy
+  """
+
+fn run_diamond(events: Str) -> History { run(scenario.parse("{diamond}\n{events}"), 4m) }
+
+test "the radios have their repeaters when the clock starts" {
+  expect run_diamond("") == History { first_repeaters: [[1], [0], [0], [1]] }
+}
+
+test "a message is compared with flooding" {
+  delivery = Delivery {
+    repeats: [Repeat { repeater: 1, heard_from: 0 }],
+    misses: [],
+    by_repeaters: Tally { reached: 3, repeats: 1, battery_repeats: 0, bytes: 2 * 14 },
+    by_flooding: Tally { reached: 3, repeats: 3, battery_repeats: 2, bytes: 4 * 14 },
+  }
+
+  expect run_diamond("at 0s send Ada hi").entries
+    == [Entry { time: 0s, happening: :sent(0, "hi", delivery) }]
+}
+
+test "a radio that's off sends nothing" {
+  expect run_diamond("at 0s set Ada off\nat 0s send Ada hi").entries[1].happening
+    == :not_sent(0, "hi")
+}
+
+test "a failed repeater is replaced after it has missed its greetings at 5m, 9m and 13m" {
+  expect run_diamond("at 2m set Bo off\nat 1h wait").entries == [
+    Entry { time: 2m, happening: :power_set(1, none) },
+    Entry { time: 15m, happening: :appointed(3, [2], [1]) },
+    Entry { time: 16m, happening: :appointed(0, [2], [1]) },
+    Entry { time: 18m, happening: :appointed(2, [], [0]) },  // Cy only needed Ada to reach Bo.
+  ]
+}
+
+test "a radio that restarts appoints its repeaters from scratch" {
+  entries = run_diamond("at 1m set Ada off\nat 1m set Ada battery\nat 1h wait").entries
+  expect entries[2..] == [Entry { time: 4m, happening: :appointed(0, [1], []) }]
+}
+
+test "greetings are counted from the start until just before the last event" {
+  expect run_diamond("at 2m wait").greeting_bytes == 2 * 18
+  expect run_diamond("at 2m1us wait").greeting_bytes == 3 * 18
+  expect run_diamond("at 0s set Bo off\nat 4m wait").greeting_bytes == 3 * 18
+}
+
+test "time can pass with no homes" { expect run(scenario.parse("at 1h wait"), 4m) == History {} }
