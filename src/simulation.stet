@@ -9,7 +9,14 @@ import ./scenario { Action, LinkChange, Scenario }
 pub type Interval = Duration where it >= 1s, "has to be at least 1s"
 
 // What one way of spreading a message achieved and cost. `bytes` includes the first transmission.
-pub data Tally { reached: Int, repeats: Int, battery_repeats: Int, bytes: Int }
+pub data Tally { reached: Int = 0, repeats: Int = 0, battery_repeats: Int = 0, bytes: Int = 0 }
+
+pub fn Tally.add(edit self, other: Tally) {
+  @reached += other.reached
+  @repeats += other.repeats
+  @battery_repeats += other.battery_repeats
+  @bytes += other.bytes
+}
 
 pub data Delivery {
   repeats: List<Repeat>,

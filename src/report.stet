@@ -1,0 +1,132 @@
+// Puts a run's history into words.
+import printf
+import unicode
+import ./airtime
+import ./network { Miss }
+import ./radio { Power }
+import ./repeaters { Id }
+import ./scenario { Home, LinkChange }
+import ./simulation { Delivery, Entry, History, Tally }
+
+pub fn write(homes: [Home], history: History) -> Text {
+  if homes.is_empty() { return "There are no homes.\n" }
+
+  // The names come from the file, and mustn't be able to control the terminal.
+  names = Names { by_id: homes.map(home => printf.replace_control_chars(home.name)) }
+  var sections: List<Text> = [first_repeaters(homes, history, names)]
+  if not history.entries.is_empty() {
+    sections.push(history.entries.map(entry => entry_text(entry, names)).join(""))
+  }
+
+  sections.push(totals(history))
+  sections.join("\n")
+}
+
+type Names { by_id: List<Text> }
+
+fn Names.of(self, home: Id) -> Str { @by_id[home] }
+
+fn Names.list(self, homes: [Id]) -> Text { list_text(homes.map(home => copy @of(home))) }
+
+fn list_text(items: [Text]) -> Text {
+  if items.is_empty() { "nobody" } else { items.join(", ") }
+}
+
+fn first_repeaters(homes: [Home], history: History, names: Names) -> Text {
+  var rows: List<List<Text>> = [["Home", "Power", "Repeaters at the start"]]
+  for id, home in homes {
+    rows.push([names.of(id), home.power?.name else "off", names.list(history.first_repeaters[id])])
+  }
+
+  unicode.format_table(rows, [])
+}
+
+fn entry_text(entry: Entry, names: Names) -> Text {
+  stamp = "{clock_text(entry.time)}  "
+  lines: List<Text> = match entry.happening {
+    :power_set(home, power) => ["{names.of(home)} {power_text(power)}"]
+    :link_set(change) => [link_text(change, names)]
+    :appointed(home, now, before) => [
+      "{names.of(home)} appoints {names.list(now)} (was {names.list(before)})",
+    ]
+    :sent(sender, text, delivery) =>
+      ["{names.of(sender)} sends {quoted(text)}"] + delivery_lines(delivery, names)
+    :not_sent(sender, text) => ["{names.of(sender)} can't send {quoted(text)}: the radio is off"]
+  }
+
+  "{stamp}{lines.join("\n" + " ".repeat(stamp.size + 2))}\n"
+}
+
+fn clock_text(time: Duration) -> Text {
+  seconds = time.seconds()
+  "{seconds / 3600}:{(seconds / 60 % 60).zero_pad(2)}:{(seconds % 60).zero_pad(2)}"
+}
+
+fn quoted(text: Str) -> Text { "\"{printf.replace_control_chars(text)}\"" }
+
+fn power_text(power: Power?) -> Str {
+  match power {
+    some(:backup) => "is on backup power"
+    some(:battery) => "is on a battery"
+    some(:unwilling) => "is unwilling to repeat"
+    none => "goes off"
+  }
+}
+
+fn link_text(change: LinkChange, names: Names) -> Text {
+  from = names.of(change.from)
+  to = names.of(change.to)
+  match change.link {
+    :two_way => "{from} and {to} hear each other"
+    :one_way => "{to} hears {from}, but {from} doesn't hear {to}"
+    :cut => "{from} and {to} don't hear each other"
+  }
+}
+
+fn delivery_lines(delivery: Delivery, names: Names) -> List<Text> {
+  repeats = delivery.repeats.map(
+    repeat => "{names.of(repeat.repeater)} (for {names.of(repeat.heard_from)})"
+  )
+  var lines: List<Text> = ["repeated by {list_text(repeats)}"]
+  for reason in Miss.all {
+    missed = delivery.misses.filter(((_, miss)) => miss == reason).map(((home, _)) => home)
+    if not missed.is_empty() {
+      lines.push("missed by {names.list(missed)} ({reason.explanation})")
+    }
+  }
+
+  lines.push("{tally_text(delivery.by_repeaters)}; flooding: {tally_text(delivery.by_flooding)}")
+  lines
+}
+
+fn tally_text(tally: Tally) -> Text {
+  "{tally.reached.with_noun("home", "homes")} reached in {airtime_text(tally.bytes)}"
+}
+
+fn airtime_text(bytes: i128) -> Text { "{airtime.seconds(bytes).to_fixed(1)}s" }
+
+// Flooding needs no greetings, so their airtime counts against the repeaters.
+fn totals(history: History) -> Text {
+  var by_repeaters = Tally {}, by_flooding = Tally {}
+  for entry in history.entries {
+    if entry.happening is :sent(_, _, delivery) {
+      by_repeaters.add(delivery.by_repeaters)
+      by_flooding.add(delivery.by_flooding)
+    }
+  }
+
+  rows: List<List<Text>> = [
+    ["Totals", "Repeaters", "Flooding"],
+    ["Homes reached", "{by_repeaters.reached}", "{by_flooding.reached}"],
+    ["Repeats", "{by_repeaters.repeats}", "{by_flooding.repeats}"],
+    ["Repeats on a battery", "{by_repeaters.battery_repeats}", "{by_flooding.battery_repeats}"],
+    ["Message airtime", airtime_text(by_repeaters.bytes), airtime_text(by_flooding.bytes)],
+    ["Greeting airtime", airtime_text(history.greeting_bytes), airtime_text(0)],
+    [
+      "All airtime",
+      airtime_text(history.greeting_bytes + by_repeaters.bytes),
+      airtime_text(by_flooding.bytes),
+    ],
+  ]
+  unicode.format_table(rows, [:left, :right, :right])
+}
