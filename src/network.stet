@@ -1,6 +1,6 @@
 // The simulated network, which carries what each radio transmits to those that can hear it.
 import ./links { Links }
-import ./radio { Greeting, MessageId, Power, Radio }
+import ./radio { Greeting, MessageId, Neighbor, Power, Radio }
 import ./repeaters { Id }
 
 // The rounds of greetings that it takes every radio to catch up with a change. After a radio has
@@ -54,6 +54,11 @@ pub fn Network.greet(edit self, home: Id) -> Frozen<Greeting>? {
 
 // Returns none if the radio is off.
 pub fn Network.power(self, home: Id) -> Power? { @radios[home]?.power }
+
+// What the running radios know of their neighbors, which is all that greetings can change.
+pub fn Network.knowledge(self) -> List<Map<Id, Neighbor>> {
+  @radios.filter_map(running => running?.neighbors)
+}
 
 // Sends a message, which each radio repeats or not by its own rules.
 pub fn Network.send(edit self, sender: Id) -> Spread {

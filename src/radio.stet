@@ -25,7 +25,7 @@ pub data Neighbor { greeting: Frozen<Greeting>, age: Size }
 pub type Radio {
   pub readonly id: Id,
   pub power: Power,
-  neighbors: Map<Id, Neighbor> = Map(),
+  pub readonly neighbors: Map<Id, Neighbor> = Map(),
   decided: Set<MessageId> = Set(),  // the messages that this radio won't transmit again
 }
   // No decision is forgotten, so no message is transmitted twice.

@@ -79,7 +79,22 @@ fn Simulation.turns_per_round(self) -> i128 { @appointed.size }
 fn Simulation.greet_until(edit self, time: Duration) {
   interval = i128(@interval.micros())
   due = (i128(time.micros()) * @turns_per_round() + interval - 1) / interval
+  while due - @turns_taken > 2 * @turns_per_round() { @take_round(due) }
   while @turns_taken < due { @take_turn() }
+}
+
+// If a round teaches the radios nothing, every round until the next event will be the same. Those
+// are counted and not played, so that a quiet year takes no longer than a quiet hour.
+fn Simulation.take_round(edit self, due: i128) {
+  knowledge_before = @network.knowledge()
+  entries_before = @history.entries.size
+  bytes_before = @history.greeting_bytes
+  for _ in 0..@appointed.size { @take_turn() }
+  if @network.knowledge() != knowledge_before or @history.entries.size != entries_before { return }
+
+  quiet_rounds = (due - @turns_taken) / @turns_per_round()
+  @turns_taken += quiet_rounds * @turns_per_round()
+  @history.greeting_bytes += quiet_rounds * (@history.greeting_bytes - bytes_before)
 }
 
 fn Simulation.take_turn(edit self) {

@@ -1,3 +1,6 @@
+import ./links { Link }
+import ./scenario { Event }
+
 // With a greeting every 4m, Ada greets at 0m, Bo at 1m, Cy at 2m and Di at 3m.
 const diamond = """
   home Ada battery
@@ -52,3 +55,41 @@ test "greetings are counted from the start until just before the last event" {
 }
 
 test "time can pass with no homes" { expect run(scenario.parse("at 1h wait"), 4m) == History {} }
+
+test "a change after thousands of quiet years is noticed as usual" {
+  history = run_diamond("at 30000y2m set Bo off\nat 30000y1h wait")
+  expect history.entries[2]
+    == Entry { time: 30000 * 365 * 24h + 16m, happening: :appointed(0, [2], [1]) }
+}
+
+type DiamondHome = ada | bo | cy | di
+
+type Step =
+  | set_power(DiamondHome, Power?)
+  | set_link(DiamondHome, DiamondHome, Link)
+  | send(DiamondHome)
+
+// A pause of under a round is never skipped, so frequent waits make the run play every greeting.
+test "skipping quiet rounds changes nothing" (steps: List<(u8, Step)>) {
+  var plan = scenario.parse(diamond), time = 0s
+  var played = copy plan
+  for (minutes, step) in steps {
+    action: Action = match step {
+      :set_power(home, power) => :set_power(Id(Int(home)), power)
+      :set_link(from, to, _) if from == to => :wait
+      :set_link(from, to, link) =>
+        :set_link(LinkChange { from: Id(Int(from)), to: Id(Int(to)), link })
+      :send(home) => :send(Id(Int(home)), "hi")
+    }
+
+    for _ in 0..minutes {
+      time += 1m
+      played.events.push(Event { time, action: :wait })
+    }
+
+    plan.events.push(Event { time, action })
+    played.events.push(Event { time, action })
+  }
+
+  expect run(plan, 4m) == run(played, 4m)
+}
