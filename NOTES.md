@@ -6,6 +6,8 @@
   one-way, since it only finds out from greetings. So the rules below are about what a radio knows,
   and what it knows catches up with the real links within six rounds of greetings. A message that's
   sent before then can miss homes, and the report says so.
+- **Should the channel really jam?** The spec only asks for airtime, so collisions aren't simulated.
+  That flatters flooding, which loses nothing here however many radios repeat.
 - **What's a "willing" radio?** Each home says so itself: a radio that's set to `unwilling` sends
   and receives, but never repeats.
 - **Do unwilling radios repeat in the flooding that we compare with?** No. If they did, the
@@ -24,3 +26,26 @@
    to its sender by two-way links through willing radios.
 7. A message never takes more airtime than flooding it would, and the totals don't hide what the
    greetings cost.
+
+## Other rules
+
+- The radios have been on before the clock starts, so they have their repeaters at 0s. Those early
+  greetings aren't counted as airtime.
+- The radios greet in the order of the `home` lines, spaced evenly over the interval. An earlier
+  home also wins a tie between equally good repeaters.
+- A radio forgets a neighbor that has missed three greetings in a row, and forgets everything when
+  it goes off.
+- New repeaters take effect when the radio next greets. An unwilling radio stops repeating at once.
+- The first copy of a message that a radio hears over a two-way link decides whether it repeats.
+  It receives a message over a one-way link too, but doesn't repeat that copy.
+- A message spreads in an instant, with the radios transmitting one at a time. Nothing collides,
+  nothing is lost on a working link, and a message that was missed isn't sent again.
+- Batteries fail when the file says so. Transmitting doesn't drain them.
+- Airtime is added up over all the radios, at 1,200 bits a second. A transmission has a 12-byte
+  header, and then the message's bytes, or 3 bytes for each neighbor in a greeting.
+- Events can be listed in any order. Those at the same time happen in the file's order, and before
+  a greeting that's due then. The run ends with the last event.
+- A name is one word, its case matters, and its `home` line has to come before any other use.
+- A link line replaces whatever the pair had, so `oneway A B` and then `oneway B A` leaves a link
+  from B to A only.
+- The interval between greetings is at least 1s.

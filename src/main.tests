@@ -119,3 +119,19 @@ test "a mistake in the file exits with 1, and one in the command with 2" with sc
     }
   })
 }
+
+const power_cut: [u8] = embed "../examples/power-cut.txt"
+
+test "the example prints what README.md shows" with scenarios {
+  with_tool(() => {
+    output = run_command("", input: power_cut.utf8_lossy()).stdout
+    expect output.contains("""
+      0:35:00  Ada sends "Asking again: does anybody know whether the clinic is open?"
+                 repeated by Eve (for Ada), School (for Eve), Hana (for School)
+                 missed by Clinic (radio is off)
+                 10 homes reached in 1.9s; flooding: 10 homes reached in 4.7s
+      """)
+    expect output.contains("0:25:00  Ada appoints Eve (was Bo, Eve)\n")
+    expect output.contains("All airtime               33.6s     36.0s\n")
+  })
+}
