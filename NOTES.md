@@ -34,7 +34,7 @@
 - The radios greet in the order of the `home` lines, spaced evenly over the interval. An earlier
   home also wins a tie between equally good repeaters.
 - A radio forgets a neighbor that has missed three greetings in a row, and forgets everything when
-  it goes off.
+  it goes off. One that stays on while its power changes keeps what it knows.
 - New repeaters take effect when the radio next greets. An unwilling radio stops repeating at once.
 - The first copy of a message that a radio hears over a two-way link decides whether it repeats.
   It receives a message over a one-way link too, but doesn't repeat that copy.

@@ -29,6 +29,21 @@ pub fn Network.new(home_count: Size) -> Network {
 
 // A power of none switches the radio off, and it forgets all that it knew.
 pub fn Network.set_power(edit self, home: Id, power: Power?) {
+  claim @power(home) == power
+
+  // A radio that stays on keeps what it knows, and one that has just come on knows nobody.
+  claim if @radios[home] is some(now) {
+    match (old @radios)[home] {
+      some(before) => now.is_same_but_for_power(before)
+      none => now.id == home and now.neighbors.is_empty()
+    }
+  }
+
+  claim identical(@links, old @links) and @radios.size == (old @radios).size
+  claim every other in 0..@radios.size {
+    other == home or identical(@radios[other], (old @radios)[other])
+  }
+
   source = power else {
     @radios[home] = none
     return

@@ -134,6 +134,20 @@ test "one repeat does the work of three" {
   expect repeaters_of(network.flood(0)) == [1, 2, 3]
 }
 
+test "a radio that stays on while its power changes keeps what it knows" {
+  var network = settled_diamond()
+  power = each(Power.all)
+  network.set_power(0, power)
+  expected = Greeting { sender: 0, power, one_way: [], two_way: [1, 2], repeaters: [1] }
+  expect network.greet(0) == Frozen.of(expected)
+}
+
+test "a repeater whose generator stops goes on repeating from its battery" {
+  var network = settled_diamond()
+  network.set_power(1, :battery)
+  expect network.send(0).repeats == [Repeat { repeater: 1, heard_from: 0 }]
+}
+
 fn misses_from_0(edit network: Network) -> List<(Id, Miss)> {
   outcome = network.send(0)
   network.misses(0, outcome.reached)

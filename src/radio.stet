@@ -35,6 +35,11 @@ pub type Radio {
 
 pub fn Radio.new(id: Id, power: Power) -> Radio { Radio { id, power } }
 
+// Says that this is `other`, with all that it knows and has decided, but perhaps on other power.
+pub spec fn Radio.is_same_but_for_power(self, other: Radio) -> Bool {
+  identical(self, Radio { ..other, power: @power })
+}
+
 // Says that this radio hears `other`, and that the last greeting from `other` says the same of it.
 spec fn Radio.is_two_way(self, other: Id) -> Bool {
   @neighbors.get(other) is some(neighbor)
