@@ -33,6 +33,7 @@
   greetings aren't counted as airtime.
 - The radios greet in the order of the `home` lines, spaced evenly over the interval. An earlier
   home also wins a tie between equally good repeaters.
+- Times are kept to the microsecond, and the report rounds them down to whole seconds.
 - A radio forgets a neighbor that has missed three greetings in a row, and forgets everything when
   it goes off. One that stays on while its power changes keeps what it knows.
 - New repeaters take effect when the radio next greets. An unwilling radio stops repeating at once.

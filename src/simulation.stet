@@ -58,6 +58,7 @@ type Simulation {
   turns_taken: i128 = 0,
   history: History,
 }
+  claim @turns_taken >= 0
 
 // The radios have been on for a while when the clock starts, so they already have their repeaters.
 fn Simulation.new(plan: Scenario, interval: Interval) -> Simulation {
@@ -75,8 +76,26 @@ fn Simulation.new(plan: Scenario, interval: Interval) -> Simulation {
 
 fn Simulation.turns_per_round(self) -> i128 { @appointed.size }
 
+// When a turn to greet comes, in microseconds. The first turn is number 0. Only the result is
+// rounded, so that the times never drift.
+spec fn Simulation.micros_at(self, turn: Int) -> Int {
+  if @appointed.is_empty() { 0 } else { turn * @interval.micros() / @appointed.size }
+}
+
+// A Duration ends at about 36,000 years, and a later time would be clamped.
+spec fn Simulation.can_time(self, turn: Int) -> Bool { @micros_at(turn) <= 1 << 60 }
+
+spec fn Simulation.has_schedule_of(self, other: Simulation) -> Bool {
+  @interval == other.interval and @appointed.size == other.appointed.size
+}
+
 // A greeting that's due exactly at `time` waits, so it comes after the events at that time.
 fn Simulation.greet_until(edit self, time: Duration) {
+  // No turn before `time` is left out, and no later one is taken.
+  claim @appointed.is_empty() or @micros_at(@turns_taken) >= time.micros()
+  claim @turns_taken == old @turns_taken or @micros_at(@turns_taken - 1) < time.micros()
+  claim @has_schedule_of(old self)
+
   interval = i128(@interval.micros())
   due = (i128(time.micros()) * @turns_per_round() + interval - 1) / interval
   while due - @turns_taken > 2 * @turns_per_round() { @take_round(due) }
@@ -86,6 +105,9 @@ fn Simulation.greet_until(edit self, time: Duration) {
 // If a round teaches the radios nothing, every round until the next event will be the same. Those
 // are counted and not played, so that a quiet year takes no longer than a quiet hour.
 fn Simulation.take_round(edit self, due: i128) {
+  proved require @turns_taken + @appointed.size <= due and @can_time(due - 1)
+  claim old @turns_taken <= @turns_taken <= due and @has_schedule_of(old self)
+
   knowledge_before = @network.knowledge()
   entries_before = @history.entries.size
   bytes_before = @history.greeting_bytes
@@ -98,6 +120,17 @@ fn Simulation.take_round(edit self, due: i128) {
 }
 
 fn Simulation.take_turn(edit self) {
+  proved require @can_time(@turns_taken)
+  claim @turns_taken == old @turns_taken + 1 and @has_schedule_of(old self)
+
+  // What it reports is the appointment of the radio whose turn it is, at that turn's time.
+  claim (old @history.entries).size <= @history.entries.size
+  claim every entry in @history.entries[(old @history.entries).size..] {
+    entry.time.micros() == @micros_at(old @turns_taken)
+      and entry.happening is :appointed(home, _, _)
+      and home == old @turns_taken % @appointed.size
+  }
+
   home = Id(@turns_taken % @turns_per_round())
   time = 1us * Int(@turns_taken * i128(@interval.micros()) / @turns_per_round())
   @turns_taken += 1

@@ -54,6 +54,23 @@ test "greetings are counted from the start until just before the last event" {
   expect run_diamond("at 0s set Bo off\nat 4m wait").greeting_bytes == 3 * 18
 }
 
+// Seven homes don't divide a minute, so a gap of 8s or 8.571428s would drift.
+test "greetings stay evenly spaced when the homes don't divide the interval" {
+  hours = each(0, 1, 24 * 365)
+  plan = scenario.parse("""
+    {diamond}
+    home Ed battery
+    home Flo battery
+    home Gus battery
+    at {hours}h set Bo unwilling
+    at {hours}h5m wait
+    """)
+  expect run(plan, 1m).entries[1..] == [
+    Entry { time: hours * 1h + 25_714_285us, happening: :appointed(3, [2], [1]) },
+    Entry { time: hours * 1h + 1m, happening: :appointed(0, [2], [1]) },
+  ]
+}
+
 test "time can pass with no homes" { expect run(scenario.parse("at 1h wait"), 4m) == History {} }
 
 test "a change after thousands of quiet years is noticed as usual" {
