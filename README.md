@@ -27,8 +27,15 @@ Part of what the first run prints:
     All airtime               33.6s     36.0s
 
 The radios greet every 5 minutes by default. Greeting less often saves airtime, but they take
-longer to notice a change. The command exits with 1 for a mistake in the file, and with 2 for a
-wrong option or a file that can't be read.
+longer to notice a change.
+
+| Exit code | Meaning |
+|-|-|
+| 0 | The whole report was written |
+| 1 | There's a mistake in the file |
+| 2 | An option is wrong, or the file can't be read |
+| 3 | The report was lost, in whole or in part, as on a full disk |
+| 141 | The reader closed the pipe before the report was written, as `head` may |
 
 ## The file
 

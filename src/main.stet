@@ -25,6 +25,13 @@ data Options {
 Options is cli.Cli { file as "FILE" }
 
 fn main() -> u8 {
+  claim if io.with_stdout failed _ { result == 3 }
+
+  // Apart from --help, it only exits with 0 when it has printed the whole report and nothing else.
+  claim if result == 0 {
+    cli.report called or any report.write(_, _) returned text { io.printed() == text.bytes }
+  }
+
   options = cli.read<Options>("radios") catch e { return cli.report(e) }
   input = io.reader_or_stdin(options.file?.path()).read_all() catch e {
     return io.report(2, "radios: {e}")

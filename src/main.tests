@@ -1,5 +1,6 @@
 // These tests run the real main on a simulated machine.
-import server/scenarios { CommandResult, run_command }
+import system { FakeEnv, FakeLog, FakeStdin, FakeStdout }
+import server/scenarios { CommandResult, run_command, start_command }
 
 const street = """
   home Ada battery
@@ -117,6 +118,25 @@ test "a mistake in the file exits with 1, and one in the command with 2" with sc
       exit_code: 2,
       stderr: "radios: --greet-every: has to be at least 1s (see --help)\n",
     }
+  })
+}
+
+test "output that's lost exits with 3, and says so"
+    with Env = FakeEnv.new(),
+      Stdin = FakeStdin.new("home Ada backup"),
+      Stdout, Console = FakeStdout { lost: true },
+      Log = FakeLog.new() {
+  expect main() == 3
+  expect Log.lines == [`radios: output was lost: "standard output": the system reported an error`]
+}
+
+test "a reader that has closed the pipe ends the command quietly with 141" with scenarios {
+  with_tool(() => {
+    command = start_command("")
+    command.close_output()
+    command.type_text(street)
+    command.close_input()
+    expect command.wait_for_exit(1s) == 141 and command.stderr() == ""
   })
 }
 
