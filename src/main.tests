@@ -1,6 +1,8 @@
 // These tests run the real main on a simulated machine.
 import system { FakeEnv, FakeLog, FakeStdin, FakeStdout }
 import server/scenarios { CommandResult, run_command, start_command }
+import ./audit
+import ./drawn
 
 const street = """
   home Ada battery
@@ -153,5 +155,14 @@ test "the example prints what README.md shows" with scenarios {
       """)
     expect output.contains("0:25:00  Ada appoints Eve (was Bo, Eve)\n")
     expect output.contains("All airtime               33.6s     36.0s\n")
+  })
+}
+
+test "the report on a drawn file keeps every rule" (seed: u32) with scenarios {
+  town = drawn.town(seed)
+  with_tool(() => {
+    outcome = run_command(town.options, input: town.file)
+    expect outcome.exit_code == 0 and outcome.stderr == ""
+    audit.check(town, outcome.stdout)
   })
 }

@@ -10,31 +10,45 @@ pub const home_count = 12
 
 pub type World { pub powers: List<Power?>, carries: Set<(Id, Id)> }
 
-pub fn World.new() -> World {
-  World { powers: List.filled_by(home_count, _ => none), carries: Set() }
+pub fn World.new(size: Size = home_count) -> World {
+  World { powers: List.filled_by(size, _ => none), carries: Set() }
 }
 
-// Makes one random change, both here and in `network`. Most links end up cut, so that there are
-// paths of several hops.
+pub fn World.set_link(edit self, from: Id, to: Id, link: Link) {
+  @carries.retain(pair => pair != (from, to) and pair != (to, from))
+  if link != :cut { @carries.add((from, to)) }
+  if link == :two_way { @carries.add((to, from)) }
+}
+
+pub fn draw_power(edit rng: random.Rng) -> Power? {
+  powers: List<Power?> = [none, :unwilling, :backup, :backup, :battery, :battery, :battery]
+  powers[rng.below(powers.size)]
+}
+
+// Most links end up cut, so that there are paths of several hops.
+pub fn draw_link(edit rng: random.Rng) -> Link {
+  kinds: List<Link> = [:two_way, :two_way, :two_way, :one_way, :cut, :cut, :cut, :cut]
+  kinds[rng.below(kinds.size)]
+}
+
+// Makes one random change, both here and in `network`.
 pub fn World.change(edit self, edit network: Network, edit rng: random.Rng) {
   from = rng.below(home_count)
   to = rng.below(home_count)
   if from == to or rng.below(4) == 0 {
-    powers: List<Power?> = [none, :unwilling, :backup, :backup, :battery, :battery, :battery]
-    @powers[from] = powers[rng.below(powers.size)]
+    @powers[from] = draw_power(edit rng)
     network.set_power(from, @powers[from])
     return
   }
 
-  kinds: List<Link> = [:two_way, :two_way, :two_way, :one_way, :cut, :cut, :cut, :cut]
-  link = kinds[rng.below(kinds.size)]
-  @carries.retain(pair => pair != (from, to) and pair != (to, from))
-  if link != :cut { @carries.add((from, to)) }
-  if link == :two_way { @carries.add((to, from)) }
+  link = draw_link(edit rng)
+  @set_link(from, to, link)
   network.links.set(from, to, link)
 }
 
 pub fn homes() -> List<Id> { List.filled_by(home_count, home => Id(home)) }
+
+pub fn World.homes(self) -> List<Id> { List.filled_by(@powers.size, home => Id(home)) }
 
 pub fn World.is_on(self, home: Id) -> Bool { @powers[home] is not none }
 
@@ -50,7 +64,7 @@ pub fn World.is_two_way(self, a: Id, b: Id) -> Bool { @hears(a, b) and @hears(b,
 
 // The homes two hops from `home` that the willing ones among `repeaters` reach.
 pub fn World.covered(self, home: Id, repeaters: [Id]) -> List<Id> {
-  homes().filter(far => {
+  @homes().filter(far => {
     far != home and not @is_two_way(home, far) and repeaters.any(repeater => {
       @is_willing(repeater) and @is_two_way(home, repeater) and @is_two_way(repeater, far)
     })
@@ -60,14 +74,37 @@ pub fn World.covered(self, home: Id, repeaters: [Id]) -> List<Id> {
 // The other homes that `sender` has a path to through willing radios, where each hop passes
 // `is_hop`.
 pub fn World.joined_to(self, sender: Id, is_hop: fn(Id, Id) -> Bool) -> Set<Id> {
+  @joined_through(@homes().filter(home => @is_willing(home)), sender, is_hop)
+}
+
+pub fn World.joined_through(self, relays: [Id], sender: Id, is_hop: fn(Id, Id) -> Bool) -> Set<Id> {
   var joined = Set<Id>()
-  for _ in 0..home_count {
-    for from in homes() {
-      if from == sender or (joined.has(from) and @is_willing(from)) {
-        joined.extend(homes().filter(to => to != sender and is_hop(from, to)))
+  for _ in @homes() {
+    for from in @homes() {
+      if from == sender or (joined.has(from) and relays.has(from)) {
+        joined.extend(@homes().filter(to => to != sender and is_hop(from, to)))
       }
     }
   }
 
   joined
+}
+
+// Checks rules 1 to 4. `covered` gives the homes that some repeaters would cover, in order.
+pub fn expect_right_choice(
+  chosen: [Id],
+  homes: [Id],
+  backups: [Id],
+  covered: fn([Id]) -> List<Id>,
+) {
+  expect covered(chosen) == covered(homes)
+  for repeater in chosen {
+    expect covered(chosen.filter(other => other != repeater)) != covered(chosen)
+    expect backups.has(repeater) or covered(backups + [repeater]) != covered(backups)
+  }
+}
+
+pub fn World.expect_right_repeaters(self, home: Id, chosen: [Id]) {
+  backups = @homes().filter(other => @powers[other] == :backup)
+  expect_right_choice(chosen, @homes(), backups, repeaters => @covered(home, repeaters))
 }

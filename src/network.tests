@@ -33,16 +33,7 @@ fn settle(edit network: Network, edit rng: random.Rng) -> List<List<Id>> {
 test "six rounds after any changes, the repeaters are right for the real links" (seed: u32) {
   var rng = random.new(seed), world = World.new(), network = Network.new(model.home_count)
   stir(edit world, edit network, edit rng)
-  backups = homes().filter(home => world.powers[home] == :backup)
-  for home, chosen in settle(edit network, edit rng) {
-    covered = world.covered(home, chosen)
-    expect covered == world.covered(home, homes())
-    for repeater in chosen {
-      expect world.covered(home, chosen.filter(other => other != repeater)) != covered
-      expect backups.has(repeater)
-        or world.covered(home, backups + [repeater]) != world.covered(home, backups)
-    }
-  }
+  for home, chosen in settle(edit network, edit rng) { world.expect_right_repeaters(home, chosen) }
 }
 
 // 0 reaches 3 through 1, which has backup power, or else through 2.

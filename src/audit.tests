@@ -1,0 +1,210 @@
+// Checks a report, line by line, against the town that it's about. The spec leaves the radios a
+// choice of repeaters, so that's read from the report and judged. The figures come from NOTES.md,
+// and none from the code.
+import ./drawn { Town, names }
+import ./model { World }
+import ./repeaters { Id }
+import ./scenario { Event }
+
+pub fn check(town: Town, report: Str) {
+  var audit = Audit {
+    lines: report.lines().map(line => line.words().list().join(" ")).filter(line => line != ""),
+    interval: town.interval,
+    world: World.new(town.plan.homes.size),
+  }
+
+  for id, home in town.plan.homes { audit.world.powers[id] = home.power }
+  for change in town.plan.links { audit.world.set_link(change.from, change.to, change.link) }
+  audit.check_start()
+  for event in town.plan.events {
+    audit.check_appointments_until(event.time)
+    audit.check_event(event)
+  }
+
+  audit.check_totals()
+  expect audit.lines == []
+}
+
+type Audit {
+  lines: List<Text>,  // those that haven't been checked, with single spaces between their words
+  interval: Duration,
+  world: World,
+  appointed: List<List<Id>> = [],
+  turn: Int = 0,
+  caught_up_at: Duration = 0s,
+  by_repeaters: Cost = Cost {},
+  by_flooding: Cost = Cost {},
+}
+
+data Cost { reached: Int = 0, repeats: Int = 0, on_battery: Int = 0, bytes: Int = 0 }
+
+fn Cost.add(edit self, other: Cost) {
+  @reached += other.reached
+  @repeats += other.repeats
+  @on_battery += other.on_battery
+  @bytes += other.bytes
+}
+
+// Takes the next line, which has to begin with `start`, and returns the rest of it.
+fn Audit.line_after(edit self, start: Str) -> Text {
+  line = @lines.remove(0)
+  expect line.first_bytes(start.size) == start
+  line[start.size..]
+}
+
+fn Audit.expect_line(edit self, expected: Str) { expect @lines.remove(0) == expected }
+
+fn Audit.check_start(edit self) {
+  @expect_line("Home Power Repeaters at the start")
+  for home in @world.homes() {
+    @appointed.push(ids_in(@line_after("{names[home]} {@world.powers[home]?.name else "off"} ")))
+  }
+
+  @expect_right_repeaters()
+}
+
+fn Audit.expect_right_repeaters(self) {
+  for home, chosen in @appointed { @world.expect_right_repeaters(home, chosen) }
+}
+
+// A radio can only announce new repeaters when it's its turn to greet.
+fn Audit.check_appointments_until(edit self, end: Duration) {
+  loop {
+    home = Id(@turn % @appointed.size)
+    time = @interval * @turn / @appointed.size
+    if time >= end { break }
+
+    start = "{stamp(time)} {names[home]} appoints "
+    if @lines[0].starts_with(start) {
+      line = @line_after(start)
+      chosen = ids_in(line.cut_text(" (was ").0)
+      expect line == "{name_list(chosen.sorted())} (was {name_list(@appointed[home])})"
+      expect chosen != @appointed[home] and time < @caught_up_at
+      @appointed[home] = chosen
+    }
+
+    @turn += 1
+  }
+
+  if end >= @caught_up_at { @expect_right_repeaters() }
+}
+
+fn Audit.check_event(edit self, event: Event) {
+  at = stamp(event.time)
+  match event.action {
+    :set_power(home, power) => {
+      _ = @line_after("{at} {names[home]} ")
+      @world.powers[home] = power
+      if power is none { @appointed[home] = [] }
+      @caught_up_at = event.time + 6 * @interval
+    }
+    :set_link(change) => {
+      _ = @line_after("{at} ")
+      @world.set_link(change.from, change.to, change.link)
+      @caught_up_at = event.time + 6 * @interval
+    }
+    :send(sender, text) if @world.is_on(sender) => {
+      @expect_line("{at} {names[sender]} sends \"{text}\"")
+      @check_delivery(sender, text, is_caught_up: event.time >= @caught_up_at)
+    }
+    :send(sender, text) =>
+      @expect_line("{at} {names[sender]} can't send \"{text}\": the radio is off")
+    :wait => {}
+  }
+}
+
+fn Audit.check_delivery(edit self, sender: Id, text: Str, is_caught_up: Bool) {
+  repeated = @read_repeats(sender)
+  reached = @world.homes().filter(home => {
+    home != sender and (repeated + [sender]).any(from => @world.hears(home, from))
+  })
+
+  by_two_way = @world.joined_to(sender, (from, to) => @world.is_two_way(from, to))
+  flooded = @world.joined_to(sender, (from, to) => @world.hears(to, from))
+  by_anyone = @world.joined_through(@world.homes(), sender, (from, to) => @world.hears(to, from))
+  if is_caught_up { expect Set.of(reached).has_all(by_two_way) }  // rule 6
+
+  var missed = @world.homes().filter(home => home != sender and not reached.has(home))
+  @expect_missed(edit missed, @world.homes().filter(home => not @world.is_on(home)), "radio is off")
+  @expect_missed(edit missed, by_two_way.keys(), "the radios hadn't caught up with a change")
+  @expect_missed(edit missed, flooded.keys(), "beyond a one-way link")
+  @expect_missed(edit missed, by_anyone.keys(), "beyond an unwilling radio")
+  @expect_missed(edit missed, @world.homes(), "out of reach")
+
+  cost = @cost(reached.size, repeated, text)
+  flooding = @cost(flooded.size, flooded.keys().filter(home => @world.is_willing(home)), text)
+  expect cost.bytes <= flooding.bytes  // rule 7
+  @expect_line("{cost_text(cost)}; flooding: {cost_text(flooding)}")
+  @by_repeaters.add(cost)
+  @by_flooding.add(flooding)
+}
+
+// Returns the radios that repeated, having checked rule 5.
+fn Audit.read_repeats(edit self, sender: Id) -> List<Id> {
+  var transmitted: List<Id> = [sender]
+  for repeat in items_in(@line_after("repeated by ")) {
+    (name, asker) = repeat.trim_suffix(")").cut_text(" (for ")
+    (repeater, from) = (id_of(name), id_of(asker else ""))
+    expect transmitted.has(from) and @world.hears(repeater, from)
+    expect @world.is_willing(repeater) and not transmitted.has(repeater)
+    transmitted.push(repeater)
+  }
+
+  transmitted.split_off(1)
+}
+
+// Expects `reason` for the homes in `missed` that it `fits`, and takes them out.
+fn Audit.expect_missed(edit self, edit missed: List<Id>, fits: [Id], reason: Str) {
+  homes = missed.filter(home => fits.has(home))
+  if not homes.is_empty() { @expect_line("missed by {name_list(homes)} ({reason})") }
+  missed.retain(home => not fits.has(home))
+}
+
+fn Audit.cost(self, reached: Int, repeated: [Id], text: Str) -> Cost {
+  Cost {
+    reached,
+    repeats: repeated.size,
+    on_battery: repeated.count(home => @world.powers[home] == :battery),
+    bytes: (repeated.size + 1) * (12 + text.bytes.size),
+  }
+}
+
+fn Audit.check_totals(edit self) {
+  (ours, flooding) = (@by_repeaters, @by_flooding)
+  @expect_line("Totals Repeaters Flooding")
+  @expect_line("Homes reached {ours.reached} {flooding.reached}")
+  @expect_line("Repeats {ours.repeats} {flooding.repeats}")
+  @expect_line("Repeats on a battery {ours.on_battery} {flooding.on_battery}")
+  @expect_line("Message airtime {airtime(ours.bytes)} {airtime(flooding.bytes)}")
+  expect @line_after("Greeting airtime ").ends_with(" 0.0s")
+  expect @line_after("All airtime ").ends_with(" {airtime(flooding.bytes)}")
+}
+
+fn cost_text(cost: Cost) -> Text {
+  homes = if cost.reached == 1 { "home" } else { "homes" }
+  "{cost.reached} {homes} reached in {airtime(cost.bytes)}"
+}
+
+// To the nearest tenth of a second, at 1,200 bits a second.
+fn airtime(bytes: Int) -> Text {
+  tenths = (bytes * 8 + 60) / 120
+  "{tenths / 10}.{tenths % 10}s"
+}
+
+fn stamp(time: Duration) -> Text {
+  "{time / 1h}:{(time / 1m % 60).zero_pad(2)}:{(time / 1s % 60).zero_pad(2)}"
+}
+
+fn name_list(homes: [Id]) -> Text {
+  if homes.is_empty() { "nobody" } else { homes.map(home => copy names[home]).join(", ") }
+}
+
+fn items_in(list: Str) -> List<Text> {
+  if list == "nobody" { [] } else { list.split_text(", ").map(item => copy item) }
+}
+
+fn ids_in(list: Str) -> List<Id> { items_in(list).map(name => id_of(name)) }
+
+fn id_of(name: Str) -> Id {
+  names.find(name) else panic("the report only names the town's homes")
+}

@@ -1,0 +1,109 @@
+// Draws a small neighborhood and what happens in it, and writes the file that the command reads.
+import random
+import ./links { Link }
+import ./model
+import ./scenario { Action, Event, Home, LinkChange, Scenario }
+
+// `file` and `options` are how the command is told of `plan` and `interval`.
+pub data Town { plan: Scenario, interval: Duration, file: Text, options: Text }
+
+// These aren't in alphabetical order, so that sorting by name would be noticed.
+pub const names: List<Text> = ["Di", "Ada", "Zoë", "Bo", "Ivo", "Cy", "Eve", "Hana", "Gus", "Finn"]
+
+const intervals: List<(Text, Duration)> = [
+  ("", 5m),
+  ("--greet-every 1s", 1s),
+  ("--greet-every 7s", 7s),
+  ("--greet-every 90.5s", 90.5s),
+  ("--greet-every 2h", 2h),
+]
+
+pub fn town(seed: u32) -> Town {
+  var rng = random.new(seed), plan = Scenario {}
+  (options, interval) = intervals[rng.below(intervals.size)]
+  home_count = 1 + max(rng.below(names.size), rng.below(names.size))
+  for name in names[..home_count] {
+    plan.homes.push(Home { name, power: model.draw_power(edit rng) })
+  }
+
+  for _ in 0..home_count * home_count {
+    if draw_link_change(home_count, edit rng) is some(change) { plan.links.push(change) }
+  }
+
+  var time = 0s
+  for _ in 0..rng.below(12) {
+    time = draw_next_time(time, interval, home_count, edit rng)
+    for _ in 0..=rng.below(4) {
+      plan.events.push(Event { time, action: draw_action(home_count, edit rng) })
+    }
+  }
+
+  Town { file: file_text(plan, edit rng), plan, interval, options }
+}
+
+fn draw_link_change(home_count: Int, edit rng: random.Rng) -> LinkChange? {
+  from = rng.below(home_count)
+  to = rng.below(home_count)
+  if from == to { return none }
+  LinkChange { from, to, link: model.draw_link(edit rng) }
+}
+
+fn draw_next_time(
+  now: Duration,
+  interval: Duration,
+  home_count: Int,
+  edit rng: random.Rng,
+) -> Duration {
+  match rng.below(6) {
+    0 => now
+    1 => now + 6 * interval  // the least that the radios are given to catch up
+    2 => now + 1us * rng.below(20 * interval.micros())
+    3 => {
+      // This is just when a greeting is due, or a microsecond later.
+      turn = now.micros() * home_count / interval.micros() + 1 + rng.below(3 * home_count)
+      1us * (turn * interval.micros() / home_count + rng.below(2))
+    }
+    else => now + 1us * rng.below(3 * interval.micros())
+  }
+}
+
+fn draw_action(home_count: Int, edit rng: random.Rng) -> Action {
+  home = rng.below(home_count)
+  match rng.below(5) {
+    0 => :set_power(home, model.draw_power(edit rng))
+    1 => if draw_link_change(home_count, edit rng) is some(change) {
+      :set_link(change)
+    } else {
+      :wait
+    }
+    else => :send(home, "Café{" is open".repeat(rng.below(8))}")
+  }
+}
+
+// Only events at the same time have to stay in order, so the rest are shuffled.
+fn file_text(plan: Scenario, edit rng: random.Rng) -> Text {
+  var moments = plan.events.group_by(event => event.time).values()
+  rng.shuffle(edit moments)
+  homes = plan.homes.map(home => "home {home.name} {home.power?.name else "off"}")
+  events = moments.join([]).map(event => "at {event.time.micros()}us {action_text(event.action)}")
+  (homes + plan.links.map(link_text) + events).join("\n")
+}
+
+fn action_text(action: Action) -> Text {
+  match action {
+    :set_power(home, power) => "set {names[home]} {power?.name else "off"}"
+    :set_link(change) => link_text(change)
+    :send(sender, text) => "send {names[sender]} {text}"
+    :wait => "wait"
+  }
+}
+
+fn link_text(change: LinkChange) -> Text {
+  "{keyword(change.link)} {names[change.from]} {names[change.to]}"
+}
+
+table keyword(link: Link) -> Str {
+  :two_way => "link"
+  :one_way => "oneway"
+  :cut     => "cut"
+}
