@@ -1,21 +1,14 @@
 // Checks a report, line by line, against the town that it's about. The spec leaves the radios a
 // choice of repeaters, so that's read from the report and judged. The figures come from NOTES.md,
 // and none from the code.
+import ./beliefs { Beliefs }
 import ./drawn { Town, names }
 import ./model { World }
 import ./repeaters { Id }
 import ./scenario { Event }
 
 pub fn check(town: Town, report: Str) {
-  var audit = Audit {
-    lines: report.lines().map(line => line.words().list().join(" ")).filter(line => line != ""),
-    interval: town.interval,
-    world: World.new(town.plan.homes.size),
-  }
-
-  for id, home in town.plan.homes { audit.world.powers[id] = home.power }
-  for change in town.plan.links { audit.world.set_link(change.from, change.to, change.link) }
-  audit.check_start()
+  var audit = Audit.start(town, report)
   for event in town.plan.events {
     audit.check_appointments_until(event.time)
     audit.check_event(event)
@@ -29,9 +22,11 @@ type Audit {
   lines: List<Text>,  // those that haven't been checked, with single spaces between their words
   interval: Duration,
   world: World,
+  beliefs: Beliefs = Beliefs {},
   appointed: List<List<Id>> = [],
   turn: Int = 0,
   caught_up_at: Duration = 0s,
+  greeting_bytes: Int = 0,
   by_repeaters: Cost = Cost {},
   by_flooding: Cost = Cost {},
 }
@@ -54,13 +49,26 @@ fn Audit.line_after(edit self, start: Str) -> Text {
 
 fn Audit.expect_line(edit self, expected: Str) { expect @lines.remove(0) == expected }
 
-fn Audit.check_start(edit self) {
-  @expect_line("Home Power Repeaters at the start")
-  for home in @world.homes() {
-    @appointed.push(ids_in(@line_after("{names[home]} {@world.powers[home]?.name else "off"} ")))
+// Reads and checks the repeaters that the radios have when the clock starts.
+fn Audit.start(town: Town, report: Str) -> Audit {
+  var world = World.new(town.plan.homes.size)
+  for id, home in town.plan.homes { world.powers[id] = home.power }
+  for change in town.plan.links { world.set_link(change.from, change.to, change.link) }
+
+  var audit = Audit {
+    lines: report.lines().map(line => line.words().list().join(" ")).filter(line => line != ""),
+    interval: town.interval,
+    world,
   }
 
-  @expect_right_repeaters()
+  audit.expect_line("Home Power Repeaters at the start")
+  for home in town.plan.homes {
+    audit.appointed.push(ids_in(audit.line_after("{home.name} {home.power?.name else "off"} ")))
+  }
+
+  audit.expect_right_repeaters()
+  audit.beliefs = Beliefs.new(world, audit.appointed)
+  audit
 }
 
 fn Audit.expect_right_repeaters(self) {
@@ -83,6 +91,12 @@ fn Audit.check_appointments_until(edit self, end: Duration) {
       @appointed[home] = chosen
     }
 
+    if @world.is_on(home) {
+      @greeting_bytes += 12 + 3 * @beliefs.greet(@world, @turn, home, @appointed[home])
+    } else {
+      expect @appointed[home] == []
+    }
+
     @turn += 1
   }
 
@@ -95,7 +109,11 @@ fn Audit.check_event(edit self, event: Event) {
     :set_power(home, power) => {
       _ = @line_after("{at} {names[home]} ")
       @world.powers[home] = power
-      if power is none { @appointed[home] = [] }
+      if power is none {
+        @appointed[home] = []
+        @beliefs.forget_all(home)
+      }
+
       @caught_up_at = event.time + 6 * @interval
     }
     :set_link(change) => {
@@ -142,9 +160,13 @@ fn Audit.check_delivery(edit self, sender: Id, text: Str, is_caught_up: Bool) {
 // Returns the radios that repeated, having checked rule 5.
 fn Audit.read_repeats(edit self, sender: Id) -> List<Id> {
   var transmitted: List<Id> = [sender]
-  for repeat in items_in(@line_after("repeated by ")) {
+  repeats = items_in(@line_after("repeated by ")).map(repeat => {
     (name, asker) = repeat.trim_suffix(")").cut_text(" (for ")
-    (repeater, from) = (id_of(name), id_of(asker else ""))
+    (id_of(name), id_of(asker else ""))
+  })
+
+  expect repeats == @beliefs.repeats(@world, sender)
+  for (repeater, from) in repeats {
     expect transmitted.has(from) and @world.hears(repeater, from)
     expect @world.is_willing(repeater) and not transmitted.has(repeater)
     transmitted.push(repeater)
@@ -176,8 +198,8 @@ fn Audit.check_totals(edit self) {
   @expect_line("Repeats {ours.repeats} {flooding.repeats}")
   @expect_line("Repeats on a battery {ours.on_battery} {flooding.on_battery}")
   @expect_line("Message airtime {airtime(ours.bytes)} {airtime(flooding.bytes)}")
-  expect @line_after("Greeting airtime ").ends_with(" 0.0s")
-  expect @line_after("All airtime ").ends_with(" {airtime(flooding.bytes)}")
+  @expect_line("Greeting airtime {airtime(@greeting_bytes)} 0.0s")
+  @expect_line("All airtime {airtime(@greeting_bytes + ours.bytes)} {airtime(flooding.bytes)}")
 }
 
 fn cost_text(cost: Cost) -> Text {
