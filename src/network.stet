@@ -1,4 +1,6 @@
 // The simulated network, which carries what each radio transmits to those that can hear it.
+part network_terms, network_lemmas
+
 import ./links { Links }
 import ./radio { Greeting, MessageId, Neighbor, Power, Radio }
 import ./repeaters { Id }
@@ -17,10 +19,7 @@ pub type Network {
 pub data Repeat { repeater: Id, heard_from: Id }
 
 // Where a message got to. `reached` leaves out its sender.
-pub data Spread { reached: Set<Id>, repeats: List<Repeat> }
-
-// What a radio does when a transmission arrives.
-type Reaction = ignores | listens | repeats
+pub data Spread { reached: Set<Id> = Set(), repeats: List<Repeat> = [] }
 
 // Every radio is off, and there are no links.
 pub fn Network.new(home_count: Size) -> Network {
@@ -75,49 +74,126 @@ pub fn Network.knowledge(self) -> List<Map<Id, Neighbor>> {
   @radios.filter_map(running => running?.neighbors)
 }
 
-// Sends a message, which each radio repeats or not by its own rules.
+// Sends a message, which each radio repeats or not by its own rules. The radios share one channel,
+// so they transmit one at a time, in the order that they decided to.
 pub fn Network.send(edit self, sender: Id) -> Spread {
   require @power(sender) is not none
+  claim (old self).is_possible(sender, result)
+  claim @is_same_but_for_messages(old self)
 
   message = @messages_sent
   @messages_sent += 1
   edit origin = @radios[sender] else panic("the sender's radio is on")
   origin.send(message)
-  spread(@links, sender, (listener, transmitter) => {
-    edit running = @radios[listener] else return :ignores
-    if running.hear_message(message, transmitter) { :repeats } else { :listens }
-  })
+  var outcome = Spread {}, queue: List<Id> = [sender], turn = 0
+  while turn < queue.size {
+    invariant 0 <= turn <= queue.size and queue == outcome.transmitters(sender)
+    invariant @is_same_but_for_messages(old self)
+    invariant (old self).is_chain(queue)
+    invariant (old self).is_reach_of(queue[..turn], sender, outcome.reached)
+    invariant every home in queue { @has_decided(home, message) }
+
+    transmitter = queue[turn]
+    reception = @transmit(message, transmitter)
+    outcome.reached.extend(reception.heard_by.filter(home => home != sender))
+    outcome.repeats.append(reception.repeaters.map(repeater => Repeat {
+      repeater,
+      heard_from: transmitter,
+    }))
+
+    queue.append(reception.repeaters)
+    turn += 1
+  }
+
+  outcome
+}
+
+// Who heard one transmission, and which of them decided to repeat it.
+data Reception { heard_by: List<Id> = [], repeaters: List<Id> = [] }
+
+// Nothing here stops a radio from repeating twice. That's up to its own rules.
+fn Network.transmit(edit self, message: MessageId, transmitter: Id) -> Reception {
+  proved require @is_on(transmitter)
+  claim @is_same_but_for_messages(old self)
+  claim every home: Id {
+    result.heard_by.has(home) == (old self).hears(home, transmitter)
+  }
+
+  claim result.repeaters.all_distinct(home => home)
+  claim every home: Id {
+    result.repeaters.has(home)
+      == ((old self).is_asked(home, transmitter) and not (old self).has_decided(home, message))
+  }
+
+  claim every home: Id {
+    @has_decided(home, message)
+      == ((old self).has_decided(home, message) or (old self).trusts(home, transmitter))
+  }
+
+  var reception = Reception {}
+  listeners = @links.listeners_of(transmitter)
+  for at, listener in listeners {
+    invariant @is_same_but_for_messages(old self)
+    invariant every home: Id {
+      reception.heard_by.has(home) == (listeners[..at].has(home) and (old self).is_on(home))
+    }
+
+    invariant reception.repeaters.all_distinct(home => home)
+    invariant every home: Id {
+      reception.repeaters.has(home)
+        == (listeners[..at].has(home)
+          and (old self).is_asked(home, transmitter)
+          and not (old self).has_decided(home, message))
+    }
+
+    invariant every home: Id {
+      @has_decided(home, message)
+        == ((old self).has_decided(home, message)
+          or (listeners[..at].has(home) and (old self).trusts(home, transmitter)))
+    }
+
+    edit running = @radios[listener] else continue
+    reception.heard_by.push(listener)
+    if running.hear_message(message, transmitter) { reception.repeaters.push(listener) }
+  }
+
+  reception
 }
 
 // Says where a message would get to if every willing radio repeated it once.
 pub fn Network.flood(self, sender: Id) -> Spread {
+  claim if @is_on(sender) { @is_flood(sender, result) }
+
   @flood_with(sender, two_way_only: false, includes_unwilling: false)
 }
 
 fn Network.flood_with(self, sender: Id, two_way_only: Bool, includes_unwilling: Bool) -> Spread {
-  var transmitted = Set.of([sender])
-  spread(@links, sender, (listener, transmitter) => {
-    power = @power(listener) else return :ignores
-    if two_way_only and not @links.carries(listener, transmitter) { return :ignores }
-    is_willing = includes_unwilling or power != :unwilling
-    if is_willing and transmitted.add(listener) { :repeats } else { :listens }
-  })
-}
+  claim if @is_on(sender) and not two_way_only and not includes_unwilling {
+    @is_flood(sender, result)
+  }
 
-// The radios share one channel, so they transmit one at a time, in the order that they decided to.
-// Nothing here stops a radio from repeating twice. That's up to `react`.
-fn spread(links: Links, sender: Id, react: fn(Id, Id) -> Reaction) -> Spread {
-  var outcome = Spread { reached: Set(), repeats: [] }, waiting = Deque<Id>()
-  waiting.push_back(sender)
-  while waiting.pop_front() is some(transmitter) {
-    for listener in links.listeners_of(transmitter) {
-      reaction = react(listener, transmitter)
-      if reaction != :ignores and listener != sender { outcome.reached.add(listener) }
-      if reaction == :repeats {
-        outcome.repeats.push(Repeat { repeater: listener, heard_from: transmitter })
-        waiting.push_back(listener)
-      }
-    }
+  spec is_plain = @is_on(sender) and not two_way_only and not includes_unwilling
+  var outcome = Spread {}, queue: List<Id> = [sender], turn = 0
+  while turn < queue.size {
+    invariant 0 <= turn <= queue.size and queue == outcome.transmitters(sender)
+    invariant every home in queue { home == sender or outcome.reached.has(home) }
+    invariant every home in outcome.reached { queue.has(home) or not @is_willing(home) }
+    invariant if is_plain { @is_chain(queue) }
+    invariant if is_plain { @is_reach_of(queue[..turn], sender, outcome.reached) }
+
+    transmitter = queue[turn]
+    newly_reached = @links.listeners_of(transmitter).filter(home => {
+      home != sender
+        and @power(home) is not none
+        and not outcome.reached.has(home)
+        and (not two_way_only or @links.carries(home, transmitter))
+    })
+
+    repeaters = newly_reached.filter(home => includes_unwilling or @power(home) != :unwilling)
+    outcome.reached.extend(newly_reached)
+    outcome.repeats.append(repeaters.map(repeater => Repeat { repeater, heard_from: transmitter }))
+    queue.append(repeaters)
+    turn += 1
   }
 
   outcome

@@ -40,8 +40,10 @@ pub spec fn Radio.is_same_but_for_power(self, other: Radio) -> Bool {
   identical(self, Radio { ..other, power: @power })
 }
 
+pub spec fn Radio.has_decided(self, message: MessageId) -> Bool { @decided.has(message) }
+
 // Says that this radio hears `other`, and that the last greeting from `other` says the same of it.
-spec fn Radio.is_two_way(self, other: Id) -> Bool {
+pub spec fn Radio.is_two_way(self, other: Id) -> Bool {
   @neighbors.get(other) is some(neighbor)
     and (neighbor.greeting.one_way.has(@id) or neighbor.greeting.two_way.has(@id))
 }

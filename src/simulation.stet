@@ -164,11 +164,21 @@ fn Simulation.act(edit self, time: Duration, action: Action) {
 }
 
 fn Simulation.deliver(edit self, sender: Id, text: Str) -> Delivery {
+  // A message never takes more airtime than flooding it would.
+  claim result.by_repeaters.bytes <= result.by_flooding.bytes
+
+  // Both count every transmission, the first included.
+  claim result.by_repeaters.bytes == (1 + result.repeats.size) * airtime.message_bytes(text)
+  claim result.by_flooding.bytes
+    == (1 + (old @network).flood(sender).repeats.size) * airtime.message_bytes(text)
+
+  flood = @network.flood(sender)
   spread = @network.send(sender)
+  proof network.flooding_repeats_most(old @network, sender, spread, flood)
   Delivery {
     misses: @network.misses(sender, spread.reached),
     by_repeaters: @tally(spread, text),
-    by_flooding: @tally(@network.flood(sender), text),
+    by_flooding: @tally(flood, text),
     repeats: spread.repeats,
   }
 }

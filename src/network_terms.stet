@@ -1,0 +1,79 @@
+// The terms that the network's claims are written in.
+part of network
+
+spec fn Network.is_on(self, home: Id) -> Bool { home < @radios.size and @radios[home] is not none }
+
+spec fn Network.is_willing(self, home: Id) -> Bool {
+  home < @radios.size and @radios[home] is some(running) and running.power != :unwilling
+}
+
+spec fn Network.hears(self, listener: Id, transmitter: Id) -> Bool {
+  @is_on(listener) and @is_on(transmitter) and @links.is_heard(transmitter, listener)
+}
+
+// Says that `listener` hears `transmitter`, and believes that the link is two-way.
+spec fn Network.trusts(self, listener: Id, transmitter: Id) -> Bool {
+  @hears(listener, transmitter)
+    and @radios[listener] is some(running)
+    and running.is_two_way(transmitter)
+}
+
+// Says that `listener` is willing, and has been appointed by a `transmitter` that it trusts.
+spec fn Network.is_asked(self, listener: Id, transmitter: Id) -> Bool {
+  @trusts(listener, transmitter)
+    and @is_willing(listener)
+    and @radios[listener] is some(running)
+    and running.neighbors[transmitter].greeting.repeaters.has(running.id)
+}
+
+spec fn Network.has_decided(self, home: Id, message: MessageId) -> Bool {
+  home < @radios.size and @radios[home] is some(running) and running.has_decided(message)
+}
+
+spec fn Network.is_same_but_for_messages(self, other: Network) -> Bool {
+  identical(@links, other.links)
+    and @radios.size == other.radios.size
+    and every home in 0..@radios.size {
+      match @radios[home] {
+        some(now) => other.radios[home] is some(before)
+          and now.id == before.id
+          and now.power == before.power
+          and identical(now.neighbors, before.neighbors)
+        none => other.radios[home] is none
+      }
+    }
+}
+
+// The radios that transmitted a message, in order.
+spec fn Spread.transmitters(self, sender: Id) -> [Id] {
+  [sender] + @repeats.map(repeat => repeat.repeater)
+}
+
+// Says that nobody transmits twice, and that each after the first is willing and has heard an
+// earlier one.
+spec fn Network.is_chain(self, transmitters: [Id]) -> Bool {
+  transmitters.all_distinct(home => home) and every at in 1..transmitters.size {
+    @is_willing(transmitters[at])
+      and any earlier in 0..at { @hears(transmitters[at], transmitters[earlier]) }
+  }
+}
+
+// Says that `reached` is just the homes that hear one of the transmitters, apart from the sender.
+spec fn Network.is_reach_of(self, transmitters: [Id], sender: Id, reached: Set<Id>) -> Bool {
+  every home: Id {
+    reached.has(home) == (home != sender and any from in transmitters { @hears(home, from) })
+  }
+}
+
+// Says that a message could spread this way over the real links.
+pub spec fn Network.is_possible(self, sender: Id, spread: Spread) -> Bool {
+  @is_chain(spread.transmitters(sender))
+    and @is_reach_of(spread.transmitters(sender), sender, spread.reached)
+}
+
+// Says that every willing radio that the message reached has repeated it, too.
+pub spec fn Network.is_flood(self, sender: Id, spread: Spread) -> Bool {
+  @is_possible(sender, spread) and every home in spread.reached {
+    spread.transmitters(sender).has(home) or not @is_willing(home)
+  }
+}
