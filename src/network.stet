@@ -15,6 +15,18 @@ pub type Network {
   radios: List<Radio?>,  // none for a radio that's off
   messages_sent: MessageId = 0,
 }
+  claim every home, slot in @radios {
+    if slot is some(running) { running.id == home }
+  }
+
+  // No radio can mistake a new message for one that it has seen.
+  claim every slot in @radios {
+    if slot is some(running) {
+      every message: MessageId {
+        if running.has_decided(message) { message < @messages_sent }
+      }
+    }
+  }
 
 pub data Repeat { repeater: Id, heard_from: Id }
 
@@ -81,6 +93,13 @@ pub fn Network.send(edit self, sender: Id) -> Spread {
   claim (old self).is_possible(sender, result)
   claim @is_same_but_for_messages(old self)
 
+  // Once the radios have caught up, it reaches everyone on a two-way path through willing radios.
+  claim if (old self).is_caught_up() {
+    every home: Id {
+      if (old self).is_joined(sender, home) { result.reached.has(home) }
+    }
+  }
+
   message = @messages_sent
   @messages_sent += 1
   edit origin = @radios[sender] else panic("the sender's radio is on")
@@ -92,6 +111,13 @@ pub fn Network.send(edit self, sender: Id) -> Spread {
     invariant (old self).is_chain(queue)
     invariant (old self).is_reach_of(queue[..turn], sender, outcome.reached)
     invariant every home in queue { @has_decided(home, message) }
+    invariant every home: Id {
+      if @has_decided(home, message) {
+        home == sender or any from in queue[..turn] { (old self).trusts(home, from) }
+      }
+    }
+
+    invariant (old self).are_requests_met(queue, turn)
 
     transmitter = queue[turn]
     reception = @transmit(message, transmitter)
@@ -105,6 +131,7 @@ pub fn Network.send(edit self, sender: Id) -> Spread {
     turn += 1
   }
 
+  proof joined_homes_hear(old self, queue)
   outcome
 }
 
@@ -113,7 +140,7 @@ data Reception { heard_by: List<Id> = [], repeaters: List<Id> = [] }
 
 // Nothing here stops a radio from repeating twice. That's up to its own rules.
 fn Network.transmit(edit self, message: MessageId, transmitter: Id) -> Reception {
-  proved require @is_on(transmitter)
+  proved require @is_on(transmitter) and message < @messages_sent
   claim @is_same_but_for_messages(old self)
   claim every home: Id {
     result.heard_by.has(home) == (old self).hears(home, transmitter)

@@ -77,3 +77,49 @@ pub spec fn Network.is_flood(self, sender: Id, spread: Spread) -> Bool {
     spread.transmitters(sender).has(home) or not @is_willing(home)
   }
 }
+
+spec fn Network.is_two_way(self, a: Id, b: Id) -> Bool { @hears(a, b) and @hears(b, a) }
+
+// Says that `far` is really two hops from `home`, and that `repeater` is willing and joins them.
+spec fn Network.covers(self, home: Id, repeater: Id, far: Id) -> Bool {
+  @is_willing(repeater)
+    and @is_two_way(home, repeater)
+    and @is_two_way(repeater, far)
+    and far != home
+    and not @is_two_way(home, far)
+}
+
+// Says that the radios trust just the links that are really two-way, and that each home two hops
+// from a radio is covered by a repeater that knows of its appointment.
+pub spec fn Network.is_caught_up(self) -> Bool {
+  (every a: Id, b: Id { @trusts(a, b) == @is_two_way(a, b) })
+    and every home: Id, neighbor: Id, far: Id {
+      if @covers(home, neighbor, far) {
+        any repeater: Id { @covers(home, repeater, far) and @is_asked(repeater, home) }
+      }
+    }
+}
+
+// Says that each hop of `path` is two-way, and that the radios between its ends are willing.
+spec fn Network.is_path(self, path: [Id]) -> Bool {
+  (every at in 1..path.size { @is_two_way(path[at - 1], path[at]) })
+    and every at in 1..path.size - 1 { @is_willing(path[at]) }
+}
+
+spec fn Network.is_joined(self, sender: Id, home: Id) -> Bool {
+  home != sender and any path: List<Id> {
+    @is_path(path) and path.first() == sender and path.last() == home
+  }
+}
+
+// Says that whoever the first `count` transmitters asked to repeat did so, unless an earlier copy
+// had decided it.
+spec fn Network.are_requests_met(self, transmitters: [Id], count: Int) -> Bool {
+  every turn in 0..min(count, transmitters.size) {
+    every home: Id {
+      if @is_asked(home, transmitters[turn]) {
+        transmitters.has(home) or any earlier in 0..turn { @trusts(home, transmitters[earlier]) }
+      }
+    }
+  }
+}
