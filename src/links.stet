@@ -5,6 +5,7 @@ import ./repeaters { Id }
 pub type Link = two_way | one_way | cut
 
 pub type Links { listeners: List<Set<Id>> }
+  claim every home, heard_by in @listeners { not heard_by.has(Id(home)) }
 
 pub fn Links.new(home_count: Size) -> Links {
   Links { listeners: List.filled(home_count, Set<Id>()) }

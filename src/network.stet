@@ -1,5 +1,5 @@
 // The simulated network, which carries what each radio transmits to those that can hear it.
-part network_terms, network_lemmas
+part network_terms, network_lemmas, network_catching_up
 
 import ./links { Links }
 import ./radio { Greeting, MessageId, Neighbor, Power, Radio }
@@ -69,13 +69,64 @@ pub fn Network.set_power(edit self, home: Id, power: Power?) {
 
 // Has a radio greet all who can hear it. Returns none if it's off.
 pub fn Network.greet(edit self, home: Id) -> Frozen<Greeting>? {
+  claim (result is not none) == (old self).is_on(home)
+  claim match result {
+    some(greeting) => @is_after_greeting(old self, home, greeting)
+    none => identical(self, old self)
+  }
+
   edit sender = @radios[home] else return none
   greeting = Frozen.of(sender.greet())
-  for listener in @links.listeners_of(home) {
+  spec greeted = self
+  listeners = @links.listeners_of(home)
+  for at, listener in listeners {
+    invariant @has_same_setup(old self) and identical(@radios[home], greeted.radios[home])
+    invariant every a: Id, b: Id {
+      @heard(a, b)
+        == if b == home and @is_on(a) and listeners[..at].has(a) {
+          Neighbor { greeting, age: 0 }
+        } else {
+          greeted.heard(a, b)
+        }
+    }
+
     if edit @radios[listener] is some(running) { running.hear_greeting(greeting) }
   }
 
   greeting
+}
+
+// Has the radios greet in turn for long enough to catch up, whatever they believed before. Returns
+// each one's repeaters.
+pub fn Network.catch_up(edit self) -> List<List<Id>> {
+  claim @is_caught_up() and @has_same_setup(old self)
+  claim Network.greet.calls.size == 6 * @radios.size
+
+  home_count = @radios.size
+  var appointed = List.filled(home_count, List<Id>())
+  for round in 0..rounds_to_settle {
+    invariant @has_same_setup(old self) and @has_progress(turns_had(home_count, round, 0))
+    invariant Network.greet.calls.size == round * home_count
+
+    for home in 0..home_count {
+      invariant @has_same_setup(old self) and @has_progress(turns_had(home_count, round, home))
+      invariant Network.greet.calls.size == round * home_count + home
+
+      spec before = self
+      spec turns = turns_had(home_count, round, home)
+      if @greet(home) is some(greeting) {
+        proof greeting_makes_progress(before, self, home, greeting, turns)
+        appointed[home] = greeting.repeaters.sorted()
+      }
+
+      prove turns_had(home_count, round, home + 1) == turns.with_item_at(home, round + 1)
+    }
+
+    prove turns_had(home_count, round, home_count) == turns_had(home_count, round + 1, 0)
+  }
+
+  proof six_turns_are_enough(self, turns_had(home_count, rounds_to_settle, 0))
+  appointed
 }
 
 // Returns none if the radio is off.

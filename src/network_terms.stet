@@ -123,3 +123,50 @@ spec fn Network.are_requests_met(self, transmitters: [Id], count: Int) -> Bool {
     }
   }
 }
+
+// What `listener` remembers of the last greeting from `sender`.
+spec fn Network.heard(self, listener: Id, sender: Id) -> Neighbor? {
+  if listener < @radios.size and @radios[listener] is some(running) {
+    running.neighbors.get(sender)
+  } else {
+    none
+  }
+}
+
+// Says that the links and each radio's power are the same.
+spec fn Network.has_same_setup(self, other: Network) -> Bool {
+  identical(@links, other.links)
+    and @radios.size == other.radios.size
+    and every home in 0..@radios.size { @radios[home]?.power == other.radios[home]?.power }
+}
+
+// Says that this is `before`, once `home` has aged its neighbors and all who hear it have heard
+// `greeting`.
+spec fn Network.is_after_greeting(
+  self,
+  before: Network,
+  home: Id,
+  greeting: Frozen<Greeting>,
+) -> Bool {
+  @has_same_setup(before)
+    and (home < @radios.size and @radios[home] is some(sender) and sender.could_say(greeting))
+    and (every other: Id {
+      match @heard(home, other) {
+        some(now) => before.heard(home, other) is some(was)
+          and was.age < radio.missed_greetings_limit
+          and now.greeting == was.greeting
+          and now.age == was.age + 1
+        none =>
+          not (before.heard(home, other) is some(was) and was.age < radio.missed_greetings_limit)
+      }
+    })
+    and every a: Id, b: Id {
+      a == home
+        or @heard(a, b)
+          == if b == home and @hears(a, home) {
+            Neighbor { greeting, age: 0 }
+          } else {
+            before.heard(a, b)
+          }
+    }
+}

@@ -50,7 +50,7 @@ pub spec fn Radio.is_two_way(self, other: Id) -> Bool {
 
 // Says that `home` is two hops away, and that `repeater` is willing and has two-way links to both
 // this radio and `home`.
-spec fn Radio.covers(self, repeater: Id, home: Id) -> Bool {
+pub spec fn Radio.covers(self, repeater: Id, home: Id) -> Bool {
   @is_two_way(repeater)
     and @neighbors[repeater].greeting.power != :unwilling
     and @neighbors[repeater].greeting.two_way.has(home)
@@ -64,6 +64,21 @@ spec fn Radio.has_backup(self, other: Id) -> Bool {
 
 spec fn Radio.is_beyond_backup(self, home: Id) -> Bool {
   every other: Id { not (@has_backup(other) and @covers(other, home)) }
+}
+
+// Says that `greeting` passes on what this radio knows, and has repeaters that cover what they can.
+pub spec fn Radio.could_say(self, greeting: Greeting) -> Bool {
+  greeting.sender == @id
+    and greeting.power == @power
+    and (every other: Id { greeting.two_way.has(other) == @is_two_way(other) })
+    and (every other: Id {
+      (greeting.one_way.has(other) or greeting.two_way.has(other)) == @neighbors.has(other)
+    })
+    and every neighbor: Id, home: Id {
+      if @covers(neighbor, home) {
+        any repeater in greeting.repeaters { @covers(repeater, home) }
+      }
+    }
 }
 
 pub fn Radio.hear_greeting(edit self, greeting: Frozen<Greeting>) {
@@ -85,9 +100,11 @@ pub fn Radio.greet(edit self) -> Greeting {
 
   claim every other, neighbor in @neighbors {
     neighbor.greeting == (old @neighbors)[other].greeting
+      and neighbor.age == (old @neighbors)[other].age + 1
   }
 
   claim result == @greeting()
+  claim @could_say(result)
 
   @neighbors.retain((_, neighbor) => neighbor.age < missed_greetings_limit)
   for _, edit neighbor in @neighbors { neighbor.age += 1 }

@@ -62,15 +62,12 @@ type Simulation {
 
 // The radios have been on for a while when the clock starts, so they already have their repeaters.
 fn Simulation.new(plan: Scenario, interval: Interval) -> Simulation {
-  var net = Network.new(plan.homes.size), appointed = List.filled(plan.homes.size, List<Id>())
+  claim result.network.is_caught_up()
+
+  var net = Network.new(plan.homes.size)
   for id, home in plan.homes { net.set_power(id, home.power) }
   for change in plan.links { net.links.set(change.from, change.to, change.link) }
-  for _ in 0..network.rounds_to_settle {
-    for home in 0..plan.homes.size {
-      if net.greet(home) is some(greeting) { appointed[home] = greeting.repeaters.sorted() }
-    }
-  }
-
+  appointed = net.catch_up()
   Simulation { network: net, interval, history: History { first_repeaters: appointed }, appointed }
 }
 
