@@ -216,7 +216,6 @@ fn Network.transmit(edit self, message: MessageId, transmitter: Id) -> Reception
       reception.heard_by.has(home) == (listeners[..at].has(home) and (old self).is_on(home))
     }
 
-    invariant reception.repeaters.all_distinct(home => home)
     invariant every home: Id {
       reception.repeaters.has(home)
         == (listeners[..at].has(home)

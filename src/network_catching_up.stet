@@ -97,8 +97,6 @@ proof fn greeting_is_true_enough(
     after.is_on(a) == before.is_on(a) and after.is_willing(a) == before.is_willing(a)
   }
 
-  prove every a: Id, b: Id { after.hears(a, b) == before.hears(a, b) }
-
   if after.radios[home] is some(sender) {
     prove if turns[home] >= 3 {
       every other: Id { sender.neighbors.has(other) == after.hears(home, other) }
