@@ -90,7 +90,8 @@ pub fn World.joined_through(self, relays: [Id], sender: Id, is_hop: fn(Id, Id) -
   joined
 }
 
-// Checks rules 1 to 4. `covered` gives the homes that some repeaters would cover, in order.
+// Checks rules 1 to 4, and that the earlier home wins a tie. `covered` gives the homes that some
+// repeaters would cover, in order.
 pub fn expect_right_choice(
   chosen: [Id],
   homes: [Id],
@@ -101,6 +102,11 @@ pub fn expect_right_choice(
   for repeater in chosen {
     expect covered(chosen.filter(other => other != repeater)) != covered(chosen)
     expect backups.has(repeater) or covered(backups + [repeater]) != covered(backups)
+    expect not homes.any(earlier => {
+      earlier < repeater
+        and backups.has(earlier) == backups.has(repeater)
+        and covered([earlier]) == covered([repeater])
+    })
   }
 }
 

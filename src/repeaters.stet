@@ -36,9 +36,12 @@ pub fn choose(candidates: [Candidate]) -> List<Candidate> {
   }
 
   // The shortlist only keeps the answer short. The rules above hold whatever is on it.
+  // Among equals the lowest id goes last, since that's the most preferred place.
   favored = shortlist(candidates)
   drop_redundant(
-    candidates.sorted_by(candidate => (Int(candidate.has_backup), Int(favored.has(candidate.id))))
+    candidates.sorted_by(
+      candidate => (Int(candidate.has_backup), Int(favored.has(candidate.id)), -candidate.id)
+    )
   )
 }
 

@@ -61,6 +61,20 @@ test "the earlier neighbor wins a tie" {
   expect chosen_ids([backup(1, [10]), backup(2, [10]), backup(3, [10])]) == [1]
 }
 
+// 1 is shortlisted first and then turns out to be redundant, which leaves home 16 to 6 or 7.
+test "the earlier neighbor wins a tie that the shortlist didn't settle" {
+  candidates = [
+    battery(1, [10, 11, 12, 13, 16]),
+    battery(2, [10, 11, 14]),
+    battery(3, [12, 13, 15]),
+    battery(4, [14]),
+    battery(5, [15]),
+    backup(6, [16]),
+    backup(7, [16]),
+  ]
+  expect chosen_ids(candidates) == [2, 3, 6]
+}
+
 // With so few homes, the generated neighbors overlap.
 type FewHomes = Int where 0 <= it < 8
 
