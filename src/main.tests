@@ -103,6 +103,8 @@ test "names and messages can't control the terminal" with scenarios {
   with_tool(() => {
     output = run_command("", input: "home A\u{1B} backup\nat 0s send A\u{1B} hi\u{1B}").stdout
     expect output.contains("A\u{FFFD} sends \"hi\u{FFFD}\"") and not output.contains("\u{1B}")
+    unsent = run_command("", input: "home A off\nat 0s send A hi\u{1B}").stdout
+    expect unsent.contains("A can't send \"hi\u{FFFD}\"")
     expect not run_command("", input: "\u{1B}").stderr.contains("\u{1B}")
   })
 }
@@ -116,7 +118,7 @@ test "a mistake in the file exits with 1, and one in the command with 2" with sc
 
     expect run_command("missing")
       == CommandResult { exit_code: 2, stderr: "radios: \"missing\": no such file or folder\n" }
-    expect run_command("--greet-every 0s street") == CommandResult {
+    expect run_command("--greet-every {each("0s", "999999us")} street") == CommandResult {
       exit_code: 2,
       stderr: "radios: --greet-every: has to be at least 1s (see --help)\n",
     }
