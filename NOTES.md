@@ -5,7 +5,8 @@
 - **How soon does a one-way link stop counting?** No radio can tell that a link has just turned
   one-way, since it only finds out from greetings. So the rules below are about what a radio knows,
   and what it knows catches up with the real links within six rounds of greetings. A message that's
-  sent before then can miss homes, and the report says so.
+  sent before then can miss homes, and the report says so. A one-way link that reverses its
+  direction can pass for two-way during those rounds too, though it never was.
 - **Should the channel really jam?** The spec only asks for airtime, so collisions aren't simulated.
   That flatters flooding, which loses nothing here however many radios repeat.
 - **What's a "willing" radio?** Each home says so itself: a radio that's set to `unwilling` sends
@@ -41,6 +42,9 @@
   It receives a message over a one-way link too, but doesn't repeat that copy.
 - A message spreads in an instant, with the radios transmitting one at a time. Nothing collides,
   nothing is lost on a working link, and a message that was missed isn't sent again.
+- A miss gets the first reason that fits: the radio is off; it has a two-way path through willing
+  radios, so they hadn't caught up; flooding would reach it, so it's beyond a one-way link; it would
+  be reached if unwilling radios repeated too; or else it's out of reach.
 - Batteries fail when the file says so. Transmitting doesn't drain them.
 - Airtime is added up over all the radios, at 1,200 bits a second. A transmission has a 12-byte
   header, and then the message's bytes, or 3 bytes for each neighbor in a greeting.

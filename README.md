@@ -53,7 +53,12 @@ longer to notice a change.
 
 ## What's proved, and what's tested
 
-These are proved of every greeting that a radio makes, whatever it has heard (src/radio.stet and
+The proofs are about calls that return. That the command always finishes, and never panics, is only
+tested.
+
+### Proved of each radio
+
+These hold of every greeting that a radio makes, whatever it has heard (src/radio.stet and
 src/repeaters.stet). They're about the links as its neighbors' last greetings gave them.
 
 - Its repeaters cover every home two hops away that a willing neighbor reaches.
@@ -62,17 +67,44 @@ src/repeaters.stet). They're about the links as its neighbors' last greetings ga
 - Each repeater covers a home that no other one does. The list isn't always the shortest possible.
 - A repeater on a battery covers a home that no neighbor with backup power does.
 
-It's also proved that while a radio stays on, it repeats a message at most once, never its own,
-only while it's willing, and only for a two-way neighbor that appointed it.
+While a radio stays on, it repeats a message at most once, never its own, only while it's willing,
+and only for a two-way neighbor that appointed it. A change of power leaves all that it knows.
 
-The rest is only tested. On random neighborhoods with random changes, the tests check against the
-real links that:
+### Proved of the network
 
-- Within six rounds of greetings the repeaters are right, and a message then reaches every home
-  that's joined to its sender by two-way links through willing radios.
-- Even before then, only radios that would repeat in flooding do so, so no message takes more
-  airtime than flooding it.
+These are about the real links, in a neighborhood of any size (src/network.stet).
 
-Reading the file, the timing of greetings, the reasons for a miss, the airtime and the report are
-tested on examples. test/large.sh runs 2,500 homes for a year, which takes about 5 seconds. Very
-dense neighborhoods are slower: 500 homes that each hear 250 took half a minute for 20 messages.
+- **The radios catch up.** Whatever they believed before, six rounds of greetings in the order of
+  the `home` lines, with no change meanwhile, leave every home two hops away covered by a repeater
+  that knows of its appointment. So they have caught up when the clock starts. That they have again
+  six intervals after each later change, and then stay so, is only tested.
+- **A message then gets through.** Once they have caught up, it reaches every home that's joined to
+  its sender by two-way links through willing radios.
+- **No message takes more airtime than flooding it,** even before they have caught up. In both, a
+  radio transmits at most once, a repeater is willing and has heard the message, and the homes
+  reached are just those that hear a transmission. In flooding, every willing one of them repeats.
+  The size of a transmission, and the totals, are only tested.
+
+### Proved of the command
+
+- Turns to greet are spaced evenly over the interval, with no drift, and an appointment gets the
+  time of its radio's turn. Each event comes after the turns that are due before it, and before the
+  rest. That it changes nothing to count quiet rounds without playing them is only tested.
+- Apart from `--help`, it only exits with 0 if it has printed the whole report, and it returns 3 if
+  writing fails. What the report says is only tested.
+
+### Only tested
+
+Drawn files of up to ten homes are played through the command, with several intervals. Each report
+is checked against the real links, and against a plain replay of every greeting (src/audit.tests):
+
+- the repeaters at the start, and after every greeting, with the time of each change
+- that six intervals after the last change, the repeaters are right for the real links, with none
+  to spare and backup power preferred, and a message reaches everyone that it should
+- who repeated each message and for whom, who missed it and why, and its airtime and flooding's
+- every total, the greetings' airtime included
+
+Other random tests have the radios greet in a new order each round. Mistakes in the file, the
+report's layout and the exit codes are tested on examples, and test/lost-output.sh writes to a full
+disk. test/large.sh runs 2,500 homes for a year, which takes 5 to 8 seconds. Very dense
+neighborhoods are slower: 500 homes that each hear 250 took half a minute for 20 messages.
