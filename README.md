@@ -89,7 +89,8 @@ These are about the real links, in a neighborhood of any size (src/network.stet)
 
 - Turns to greet are spaced evenly over the interval, with no drift, and an appointment gets the
   time of its radio's turn. Each event comes after the turns that are due before it, and before the
-  rest. That it changes nothing to count quiet rounds without playing them is only tested.
+  rest. Putting the file's events in order is only tested, and so is that it changes nothing to
+  count quiet rounds without playing them.
 - Apart from `--help`, it only exits with 0 if it has printed the whole report, and it returns 3 if
   writing fails. What the report says is only tested.
 

@@ -41,6 +41,11 @@ pub data History {
 }
 
 pub fn run(plan: Scenario, interval: Interval) -> History {
+  // The greetings are played up to each event's time before it happens.
+  claim before Simulation.act(_, time, _) {
+    last Simulation.greet_until(_, until) returned _ and until == time
+  }
+
   var simulation = Simulation.new(plan, interval)
   for event in plan.events {
     simulation.greet_until(event.time)
