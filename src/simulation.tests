@@ -48,6 +48,12 @@ test "a radio that restarts appoints its repeaters from scratch" {
   expect entries[2..] == [Entry { time: 4m, happening: :appointed(0, [1], []) }]
 }
 
+test "a one-way link that reverses doesn't take the place of a repeater that works" {
+  entries = run_diamond("oneway Ada Bo\nat 30s oneway Bo Ada\nat 5m send Ada hi").entries
+  expect entries.last()?.happening is some(:sent(_, _, delivery)) and delivery.misses == []
+  expect not entries.any(entry => entry.happening is :appointed(_, _, _))
+}
+
 test "greetings are counted from the start until just before the last event" {
   expect run_diamond("at 2m wait").greeting_bytes == 2 * 18
   expect run_diamond("at 2m1us wait").greeting_bytes == 3 * 18
