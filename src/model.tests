@@ -46,6 +46,14 @@ pub fn World.change(edit self, edit network: Network, edit rng: random.Rng) {
   network.links.set(from, to, link)
 }
 
+// `change` seldom does this by chance.
+pub fn World.reverse_one_way_link(edit self, edit network: Network, edit rng: random.Rng) {
+  one_way = @carries.filter(((from, to)) => not @carries.has((to, from))).keys()
+  (from, to) = rng.choice(one_way) else return
+  @set_link(to, from, :one_way)
+  network.links.set(to, from, :one_way)
+}
+
 pub fn homes() -> List<Id> { List.filled_by(home_count, home => Id(home)) }
 
 pub fn World.homes(self) -> List<Id> { List.filled_by(@powers.size, home => Id(home)) }

@@ -57,6 +57,44 @@ test "a link that has always been one-way never counts, even while the radios le
   }
 }
 
+// Says that the link was two-way at some point in `history`, or that it reversed twice. A link that
+// keeps reversing can carry every greeting both ways, and then no radio could tell.
+fn could_be_two_way(history: [World], a: Id, b: Id) -> Bool {
+  var directions =
+    history.filter(world => world.hears(a, b) or world.hears(b, a)).map(world => world.hears(a, b))
+  directions.dedup()
+  history.any(world => world.is_two_way(a, b)) or directions.size > 2
+}
+
+test "a one-way link never counts, however it appears, reverses or is cut" (seed: u32) {
+  var rng = random.new(seed), world = World.new(), network = Network.new(model.home_count)
+  stir(edit world, edit network, edit rng)
+  _ = settle(edit network, edit rng)
+  var history: List<World> = [world]
+  for _ in 0..10 {
+    if rng.below(2) == 0 {
+      world.change(edit network, edit rng)
+    } else {
+      world.reverse_one_way_link(edit network, edit rng)
+    }
+
+    history.push(world)
+    for _ in 0..rng.below(2 * model.home_count) {
+      home = rng.below(model.home_count)
+      greeting = network.greet(home) else continue
+
+      // The first hop is to a repeater, and the second to a home that its greeting calls two-way.
+      for other in greeting.repeaters + greeting.two_way {
+        expect could_be_two_way(history, home, other)
+      }
+
+      for repeat in network.send(home).repeats {
+        expect could_be_two_way(history, repeat.heard_from, repeat.repeater)
+      }
+    }
+  }
+}
+
 test "the slowest news, of a second hop that turns one-way, takes all six rounds" {
   var network = diamond()
   order: List<Id> = [0, 1, 2, 3]
