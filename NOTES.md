@@ -5,8 +5,9 @@
 - **How soon does a one-way link stop counting?** No radio can tell that a link has just turned
   one-way, since it only finds out from greetings. So the rules below are about what a radio knows,
   and what it knows catches up with the real links within six rounds of greetings. A message that's
-  sent before then can miss homes, and the report says so. A one-way link that reverses its
-  direction can pass for two-way during those rounds too, though it never was.
+  sent before then can miss homes, and the report says so. A one-way link that reverses
+  its direction twice or more in those rounds can pass for two-way too, since it may have carried
+  every greeting both ways.
 - **Should the channel really jam?** The spec only asks for airtime, so collisions aren't simulated.
   That flatters flooding, which loses nothing here however many radios repeat.
 - **What's a "willing" radio?** Each home says so itself: a radio that's set to `unwilling` sends
@@ -35,6 +36,8 @@
 - The radios greet in the order of the `home` lines, spaced evenly over the interval. An earlier
   home also wins a tie between equally good repeaters.
 - Times are kept to the microsecond, and the report rounds them down to whole seconds.
+- A radio takes a link for two-way once the neighbor has answered a greeting in which the radio
+  listed it. So a new link takes three greetings to count at one end, and four at the other.
 - A radio forgets a neighbor that has missed three greetings in a row, and forgets everything when
   it goes off. One that stays on while its power changes keeps what it knows.
 - New repeaters take effect when the radio next greets. An unwilling radio stops repeating at once.

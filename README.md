@@ -63,7 +63,7 @@ src/repeaters.stet). They're about the links as its neighbors' last greetings ga
 
 - Its repeaters cover every home two hops away that a willing neighbor reaches.
 - Only two-way links count toward that, on both hops. Each repeater is a willing, two-way neighbor,
-  and the greeting lists as two-way only those neighbors that said they hear this radio.
+  and the greeting lists as two-way only those neighbors that said they heard this radio list them.
 - Each repeater covers a home that no other one does. The list isn't always the shortest possible.
 - A repeater on a battery covers a home that no neighbor with backup power does.
 
@@ -105,7 +105,10 @@ is checked against the real links, and against a plain replay of every greeting 
 - who repeated each message and for whom, who missed it and why, and its airtime and flooding's
 - every total, the greetings' airtime included
 
-Other random tests have the radios greet in a new order each round. Mistakes in the file, the
+Other random tests have the radios greet in a new order each round. They also check that a link that
+has only been one-way doesn't count while the radios are catching up, even if it reverses once.
+
+Mistakes in the file, the
 report's layout and the exit codes are tested on examples, and test/lost-output.sh writes to a full
 disk. test/large.sh runs 2,500 homes for a year, which takes 5 to 8 seconds. Very dense
 neighborhoods are slower: 500 homes that each hear 250 took half a minute for 20 messages.

@@ -3,12 +3,13 @@ import ./radio { Greeting }
 
 const bytes_per_second = 150  // 1,200 bits a second
 const header_bytes = 12
-const bytes_per_neighbor = 3  // an address, and whether it's one-way, two-way or a repeater
+const bytes_per_neighbor = 3  // an address, which list it's in, and whether it's a repeater
 
 pub fn message_bytes(text: Str) -> Int { header_bytes + text.size }
 
 pub fn greeting_bytes(greeting: Greeting) -> Int {
-  header_bytes + bytes_per_neighbor * (greeting.one_way.size + greeting.two_way.size)
+  neighbors = greeting.one_way.size + greeting.unconfirmed.size + greeting.two_way.size
+  header_bytes + bytes_per_neighbor * neighbors
 }
 
 pub fn seconds(bytes: i128) -> F64 { F64(bytes) / F64(bytes_per_second) }
@@ -19,6 +20,7 @@ expect greeting_bytes(Greeting {
   sender: 0,
   power: :backup,
   one_way: [1],
+  unconfirmed: [4],
   two_way: [2, 3],
   repeaters: [2],
-}) == 21
+}) == 24

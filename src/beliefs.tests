@@ -5,7 +5,14 @@ import ./radio { Power }
 import ./repeaters { Id }
 
 // A greeting, and the turn that it was sent in.
-pub data Said { turn: Int, power: Power?, hears: List<Id>, two_way: List<Id>, repeaters: List<Id> }
+pub data Said {
+  turn: Int,
+  power: Power?,
+  hears: List<Id>,
+  heard_by: List<Id>,  // those of `hears` that said they hear the sender
+  two_way: List<Id>,
+  repeaters: List<Id>,
+}
 
 // For each radio, the last greeting that it remembers from each other one.
 pub data Beliefs { heard: List<Map<Id, Said>> = [] }
@@ -18,6 +25,7 @@ pub fn Beliefs.new(world: World, appointed: [List<Id>]) -> Beliefs {
       turn: home - appointed.size,
       power: world.powers[home],
       hears: world.homes().filter(other => world.hears(home, other)),
+      heard_by: world.homes().filter(other => world.is_two_way(home, other)),
       two_way: world.homes().filter(other => world.is_two_way(home, other)),
       repeaters: appointed[home],
     })
@@ -35,7 +43,7 @@ fn Beliefs.broadcast(edit self, world: World, home: Id, said: Said) {
 pub fn Beliefs.forget_all(edit self, home: Id) { @heard[home].clear() }
 
 fn Beliefs.is_two_way(self, home: Id, other: Id) -> Bool {
-  @heard[home].get(other) is some(said) and said.hears.has(home)
+  @heard[home].get(other) is some(said) and said.heard_by.has(home)
 }
 
 // Has `home` announce `chosen`, which has to be right for what it knows. Returns how many neighbors
@@ -54,6 +62,7 @@ pub fn Beliefs.greet(edit self, world: World, turn: Int, home: Id, chosen: [Id])
     turn,
     power: world.powers[home],
     hears: @heard[home].keys(),
+    heard_by: @heard[home].keys().filter(other => @heard[home][other].hears.has(home)),
     two_way: world.homes().filter(other => @is_two_way(home, other)),
     repeaters: chosen,
   }

@@ -167,7 +167,15 @@ test "a radio that stays on while its power changes keeps what it knows" {
   var network = settled_diamond()
   power = each(Power.all)
   network.set_power(0, power)
-  expected = Greeting { sender: 0, power, one_way: [], two_way: [1, 2], repeaters: [1] }
+  expected = Greeting {
+    sender: 0,
+    power,
+    one_way: [],
+    unconfirmed: [],
+    two_way: [1, 2],
+    repeaters: [1],
+  }
+
   expect network.greet(0) == Frozen.of(expected)
 }
 

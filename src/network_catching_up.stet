@@ -1,6 +1,7 @@
-// Why six rounds of greetings are enough, whatever the radios believed before. By its fourth
-// greeting a radio has forgotten those that it no longer hears. So its fifth knows which links are
-// two-way, and its sixth appoints the right repeaters. `turns` counts each radio's turns to greet.
+// Why six rounds of greetings are enough, whatever the radios believed before. A radio's second
+// greeting lists all that it hears, and its third answers each two-way neighbor. By its fourth it
+// has forgotten those that it no longer hears. So its fifth knows which links are two-way, and its
+// sixth appoints the right repeaters. `turns` counts each radio's turns to greet.
 part of network
 
 // The turns that each radio has had, when it's the turn of `next` in this round.
@@ -13,10 +14,17 @@ spec fn turns_had(home_count: Int, round: Int, next: Int) -> [Int] {
   range_list(0, home_count).map(home => if home < next { round + 1 } else { round })
 }
 
+spec fn Network.lists_all_heard(self, home: Id, greeting: Greeting) -> Bool {
+  every other: Id { greeting.lists(other) or not @hears(home, other) }
+}
+
+spec fn Network.answers_all_two_way(self, home: Id, greeting: Greeting) -> Bool {
+  every other: Id { greeting.answers(other) or not @is_two_way(home, other) }
+}
+
 spec fn Network.has_true_neighbors(self, home: Id, greeting: Greeting) -> Bool {
-  (greeting.power != :unwilling) == @is_willing(home) and every other: Id {
-    (greeting.one_way.has(other) or greeting.two_way.has(other)) == @hears(home, other)
-  }
+  (greeting.power != :unwilling) == @is_willing(home)
+    and every other: Id { greeting.lists(other) == @hears(home, other) }
 }
 
 spec fn Network.has_true_links(self, home: Id, greeting: Greeting) -> Bool {
@@ -33,7 +41,9 @@ spec fn Network.has_true_repeaters(self, home: Id, greeting: Greeting) -> Bool {
 
 // Says that `greeting` is as true as it should be, after this many turns.
 spec fn Network.is_true_enough(self, home: Id, greeting: Greeting, turns: Int) -> Bool {
-  (turns < 4 or @has_true_neighbors(home, greeting))
+  (turns < 2 or @lists_all_heard(home, greeting))
+    and (turns < 3 or @answers_all_two_way(home, greeting))
+    and (turns < 4 or @has_true_neighbors(home, greeting))
     and (turns < 5 or @has_true_links(home, greeting))
     and (turns < 6 or @has_true_repeaters(home, greeting))
 }

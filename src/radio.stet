@@ -8,13 +8,22 @@ pub const missed_greetings_limit = 3
 // What a radio runs on. One that's unwilling sends and receives, but never repeats.
 pub type Power = backup | battery | unwilling
 
+// Each neighbor is in one of three lists. That two radios have each heard the other isn't enough to
+// make a link two-way, since a one-way link may have reversed in between. So each of them waits for
+// an answer to a greeting in which it listed the other.
 pub data Greeting {
   sender: Id,
   power: Power,
-  one_way: List<Id>,  // The sender hears these, but doesn't know that they hear it.
+  one_way: List<Id>,      // The sender hears these, but they don't list it.
+  unconfirmed: List<Id>,  // These list the sender, but only as one-way.
   two_way: List<Id>,
   repeaters: List<Id>,
 }
+
+pub fn Greeting.lists(self, home: Id) -> Bool { @one_way.has(home) or @answers(home) }
+
+// Whether the sender has heard a greeting in which `home` listed it.
+pub fn Greeting.answers(self, home: Id) -> Bool { @unconfirmed.has(home) or @two_way.has(home) }
 
 // Tells one message from another. Every copy of a message has the same one.
 pub type MessageId = Size
@@ -42,10 +51,10 @@ pub spec fn Radio.is_same_but_for_power(self, other: Radio) -> Bool {
 
 pub spec fn Radio.has_decided(self, message: MessageId) -> Bool { @decided.has(message) }
 
-// Says that this radio hears `other`, and that the last greeting from `other` says the same of it.
+// Says that this radio hears `other`, whose last greeting says that it knows so.
 pub spec fn Radio.is_two_way(self, other: Id) -> Bool {
   @neighbors.get(other) is some(neighbor)
-    and (neighbor.greeting.one_way.has(@id) or neighbor.greeting.two_way.has(@id))
+    and (neighbor.greeting.unconfirmed.has(@id) or neighbor.greeting.two_way.has(@id))
 }
 
 // Says that `home` is two hops away, and that `repeater` is willing and has two-way links to both
@@ -71,9 +80,8 @@ pub spec fn Radio.could_say(self, greeting: Greeting) -> Bool {
   greeting.sender == @id
     and greeting.power == @power
     and (every other: Id { greeting.two_way.has(other) == @is_two_way(other) })
-    and (every other: Id {
-      (greeting.one_way.has(other) or greeting.two_way.has(other)) == @neighbors.has(other)
-    })
+    and (every other: Id { greeting.answers(other) == @is_listed_by(other) })
+    and (every other: Id { greeting.lists(other) == @neighbors.has(other) })
     and every neighbor: Id, home: Id {
       if @covers(neighbor, home) {
         any repeater in greeting.repeaters { @covers(repeater, home) }
@@ -115,7 +123,11 @@ fn Radio.greeting(self) -> Greeting {
   claim result.sender == @id and result.power == @power
   claim every other: Id { result.two_way.has(other) == @is_two_way(other) }
   claim every other: Id {
-    result.one_way.has(other) == (@neighbors.has(other) and not @is_two_way(other))
+    result.unconfirmed.has(other) == (@is_listed_by(other) and not @is_two_way(other))
+  }
+
+  claim every other: Id {
+    result.one_way.has(other) == (@neighbors.has(other) and not @is_listed_by(other))
   }
 
   // Every home that a neighbor could cover is covered.
@@ -144,8 +156,10 @@ fn Radio.greeting(self) -> Greeting {
     @is_two_way(repeater) and @neighbors[repeater].greeting.power != :unwilling
   }
 
-  one_way = @neighbors.keys().filter(other => not @hears_me(other)).sorted()
-  two_way = @neighbors.keys().filter(other => @hears_me(other)).sorted()
+  heard = @neighbors.keys().sorted()
+  one_way = heard.filter(other => not @is_listed_by(other))
+  unconfirmed = heard.filter(other => @is_listed_by(other) and not @answers_me(other))
+  two_way = heard.filter(other => @answers_me(other))
   candidates = @candidates(two_way)
   chosen = repeaters.choose(candidates)
   appointed = chosen.map(repeater => repeater.id)
@@ -172,7 +186,7 @@ fn Radio.greeting(self) -> Greeting {
       or any home in repeater.reaches { @covers(repeater.id, home) and @is_beyond_backup(home) }
   }
 
-  Greeting { sender: @id, power: @power, one_way, two_way, repeaters: appointed }
+  Greeting { sender: @id, power: @power, one_way, unconfirmed, two_way, repeaters: appointed }
 }
 
 // Call this as the radio sends a message of its own, so that it doesn't repeat the echo.
@@ -195,16 +209,19 @@ pub fn Radio.hear_message(edit self, message: MessageId, transmitter: Id) -> Boo
       and @neighbors[transmitter].greeting.repeaters.has(@id))
   claim @decided.has(message) == ((old @decided).has(message) or @is_two_way(transmitter))
 
-  if @decided.has(message) or not @hears_me(transmitter) { return false }
+  if @decided.has(message) or not @answers_me(transmitter) { return false }
   @decided.add(message)
   @power != :unwilling and @neighbors[transmitter].greeting.repeaters.has(@id)
 }
 
-fn Radio.hears_me(self, other: Id) -> Bool {
+fn Radio.is_listed_by(self, other: Id) -> Bool {
+  @neighbors.get(other) is some(neighbor) and neighbor.greeting.lists(@id)
+}
+
+fn Radio.answers_me(self, other: Id) -> Bool {
   claim result == @is_two_way(other)
 
-  neighbor = @neighbors.get(other) else return false
-  neighbor.greeting.two_way.has(@id) or neighbor.greeting.one_way.has(@id)
+  @neighbors.get(other) is some(neighbor) and neighbor.greeting.answers(@id)
 }
 
 // Says that `candidate` is a true account of a willing two-way neighbor.

@@ -2,7 +2,7 @@ const me: Id = 0
 
 // A greeting from a neighbor that has two-way links to `two_way`.
 fn from(sender: Id, power: Power, take two_way: List<Id>) -> Greeting {
-  Greeting { sender, power, one_way: [], two_way, repeaters: [] }
+  Greeting { sender, power, one_way: [], unconfirmed: [], two_way, repeaters: [] }
 }
 
 fn radio_that_heard(greetings: [Greeting]) -> Radio {
@@ -16,18 +16,22 @@ fn appointed_after(greetings: [Greeting]) -> List<Id> {
   radio.greet().repeaters.sorted()
 }
 
-test "a link is two-way once each radio has heard the other list it" {
+test "a link is two-way for a radio once the other has answered a greeting that listed it" {
   var ada = Radio.new(0, :battery), bo = Radio.new(1, :backup)
   bo.hear_greeting(Frozen.of(ada.greet()))
   reply = bo.greet()
-  expect reply == Greeting { sender: 1, power: :backup, one_way: [0], two_way: [], repeaters: [] }
+  expect reply == Greeting { ..from(1, :backup, []), one_way: [0] }
 
   ada.hear_greeting(Frozen.of(reply))
-  confirmation = ada.greet()
-  expect confirmation.one_way == [] and confirmation.two_way == [1]
+  answer = ada.greet()
+  expect answer == Greeting { ..from(0, :battery, []), unconfirmed: [1] }
 
-  bo.hear_greeting(Frozen.of(confirmation))
-  expect bo.greet().two_way == [0]
+  bo.hear_greeting(Frozen.of(answer))
+  confirmation = bo.greet()
+  expect confirmation == from(1, :backup, [0])
+
+  ada.hear_greeting(Frozen.of(confirmation))
+  expect ada.greet() == from(0, :battery, [1])
 }
 
 test "a neighbor that doesn't hear me covers nobody" {
