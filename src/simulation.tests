@@ -54,6 +54,44 @@ test "a one-way link that reverses doesn't take the place of a repeater that wor
   expect not entries.any(entry => entry.happening is :appointed(_, _, _))
 }
 
+// The homes that miss a message which `sender` sends at `time`.
+fn misses_in(file: Str, time: Str, sender: Str) -> List<(Id, Miss)> {
+  history = run(scenario.parse("{file}\nat {time} send {sender} hi"), 5m)
+  :sent(_, _, delivery) = history.entries.last()?.happening else panic("the message comes last")
+  delivery.misses
+}
+
+test "a new link doesn't cost the end of the street its message" {
+  street = """
+    home Ada battery
+    home Bo backup
+    home Cy battery
+    home Di battery
+    link Di Bo Cy
+    link Cy Ada
+    at 10m20s link Bo Cy
+    """
+  expect misses_in(street, "{each(11..45)}m", "Bo") == []
+}
+
+test "a radio that comes on doesn't cost anyone a message" {
+  street = """
+    home Ada battery
+    home Bo backup
+    home Cy battery
+    home Di off
+    home Ed battery
+    home Flo battery
+    link Di Ada Cy Ed
+    link Flo Ada Ed
+    link Ed Bo
+    at 4m29s set Di backup
+    """
+
+  // Cy can only be reached through Di, which takes a few greetings.
+  expect misses_in(street, "{each(5..40)}m", "Ada").all(((home, _)) => home == 2)
+}
+
 test "greetings are counted from the start until just before the last event" {
   expect run_diamond("at 2m wait").greeting_bytes == 2 * 18
   expect run_diamond("at 2m1us wait").greeting_bytes == 3 * 18
