@@ -54,6 +54,20 @@ pub fn World.reverse_one_way_link(edit self, edit network: Network, edit rng: ra
   network.links.set(to, from, :one_way)
 }
 
+// Makes a random change that takes nothing away: a radio is on and willing, or a link is two-way.
+pub fn World.improve(edit self, edit network: Network, edit rng: random.Rng) {
+  from = rng.below(home_count)
+  to = rng.below(home_count)
+  if from == to or rng.below(2) == 0 {
+    @powers[from] = if rng.below(2) == 0 { :backup } else { :battery }
+    network.set_power(from, @powers[from])
+    return
+  }
+
+  @set_link(from, to, :two_way)
+  network.links.set(from, to, :two_way)
+}
+
 pub fn homes() -> List<Id> { List.filled_by(home_count, home => Id(home)) }
 
 pub fn World.homes(self) -> List<Id> { List.filled_by(@powers.size, home => Id(home)) }
