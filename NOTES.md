@@ -26,7 +26,9 @@
 5. My radio repeats a message at most once, only when it's asked to, and never if I'm unwilling.
 6. Once the radios have caught up with the last change, a message reaches every home that's joined
    to its sender by two-way links through willing radios.
-7. A message never takes more airtime than flooding it would, and the totals don't hide what the
+7. While nothing fails, a message still reaches every home that it did by rule 6. New links, radios
+   and willing homes never cost anyone a message, even before the radios have caught up with them.
+8. A message never takes more airtime than flooding it would, and the totals don't hide what the
    greetings cost.
 
 ## Other rules
@@ -41,8 +43,9 @@
 - A radio forgets a neighbor that has missed three greetings in a row, and forgets everything when
   it goes off. One that stays on while its power changes keeps what it knows.
 - New repeaters take effect when the radio next greets. An unwilling radio stops repeating at once.
-- The first copy of a message that a radio hears over a two-way link decides whether it repeats.
-  It receives a message over a one-way link too, but doesn't repeat that copy.
+- The first copy of a message from a neighbor that considered a radio decides whether it repeats.
+  That's a two-way neighbor that appointed it, or that left it out while counting the link and
+  knowing all the homes that it reaches. It receives any other copy too, but doesn't repeat that one.
 - A message spreads in an instant, with the radios transmitting one at a time. Nothing collides,
   nothing is lost on a working link, and a message that was missed isn't sent again.
 - A miss gets the first reason that fits: the radio is off; it has a two-way path through willing

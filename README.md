@@ -105,8 +105,12 @@ is checked against the real links, and against a plain replay of every greeting 
 - who repeated each message and for whom, who missed it and why, and its airtime and flooding's
 - every total, the greetings' airtime included
 
-Other random tests have the radios greet in a new order each round. They also check that a link that
-has only been one-way doesn't count while the radios are catching up, even if it reverses once.
+Other random tests have the radios greet in a new order each round. They also check two things while
+the radios are still catching up (src/network.tests):
+
+- A link that has only been one-way doesn't count, even if it reverses once.
+- If links and radios have only been added, a message still reaches each home that had a two-way
+  path through willing radios.
 
 Mistakes in the file, the
 report's layout and the exit codes are tested on examples, and test/lost-output.sh writes to a full

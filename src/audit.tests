@@ -151,7 +151,7 @@ fn Audit.check_delivery(edit self, sender: Id, text: Str, is_caught_up: Bool) {
 
   cost = @cost(reached.size, repeated, text)
   flooding = @cost(flooded.size, flooded.keys().filter(home => @world.is_willing(home)), text)
-  expect cost.bytes <= flooding.bytes  // rule 7
+  expect cost.bytes <= flooding.bytes  // rule 8
   @expect_line("{cost_text(cost)}; flooding: {cost_text(flooding)}")
   @by_repeaters.add(cost)
   @by_flooding.add(flooding)

@@ -14,8 +14,13 @@ pub data Said {
   repeaters: List<Id>,
 }
 
-// For each radio, the last greeting that it remembers from each other one.
-pub data Beliefs { heard: List<Map<Id, Said>> = [] }
+pub data Beliefs {
+  heard: List<Map<Id, Said>> = [],  // the last greeting that each radio remembers from each other
+  own: Map<Id, Said> = Map(),       // each radio's own last greeting
+  news_turn: Map<Id, Int> = Map(),  // when each radio last offered to reach a new home
+}
+
+fn Said.offers(self, home: Id) -> Bool { @power != :unwilling and @two_way.has(home) }
 
 // The radios have been on for long enough to know the truth when the clock starts.
 pub fn Beliefs.new(world: World, appointed: [List<Id>]) -> Beliefs {
@@ -35,12 +40,16 @@ pub fn Beliefs.new(world: World, appointed: [List<Id>]) -> Beliefs {
 }
 
 fn Beliefs.broadcast(edit self, world: World, home: Id, said: Said) {
+  @own[home] = said
   for listener in world.homes() {
     if world.hears(listener, home) { @heard[listener][home] = said }
   }
 }
 
-pub fn Beliefs.forget_all(edit self, home: Id) { @heard[home].clear() }
+pub fn Beliefs.forget_all(edit self, home: Id) {
+  @heard[home].clear()
+  @own[home].two_way.clear()
+}
 
 fn Beliefs.is_two_way(self, home: Id, other: Id) -> Bool {
   @heard[home].get(other) is some(said) and said.heard_by.has(home)
@@ -65,6 +74,10 @@ pub fn Beliefs.greet(edit self, world: World, turn: Int, home: Id, chosen: [Id])
     heard_by: @heard[home].keys().filter(other => @heard[home][other].hears.has(home)),
     two_way: world.homes().filter(other => @is_two_way(home, other)),
     repeaters: chosen,
+  }
+
+  if world.homes().any(other => said.offers(other) and not @own[home].offers(other)) {
+    @news_turn[home] = turn
   }
 
   @broadcast(world, home, said)
@@ -94,8 +107,11 @@ pub fn Beliefs.repeats(self, world: World, sender: Id) -> List<(Id, Id)> {
         continue
       }
 
-      decided.push(home)
-      if world.is_willing(home) and @heard[home][from].repeaters.has(home) {
+      said = @heard[home][from]
+      knows_offer =
+        said.two_way.has(home) and said.turn > (@news_turn.get(home) else Int.min_value())
+      if said.repeaters.has(home) or knows_offer { decided.push(home) }
+      if world.is_willing(home) and said.repeaters.has(home) {
         repeats.push((home, from))
         waiting.push(home)
       }

@@ -132,9 +132,10 @@ pub fn Network.catch_up(edit self) -> List<List<Id>> {
 // Returns none if the radio is off.
 pub fn Network.power(self, home: Id) -> Power? { @radios[home]?.power }
 
-// What the running radios know of their neighbors, which is all that greetings can change.
-pub fn Network.knowledge(self) -> List<Map<Id, Neighbor>> {
-  @radios.filter_map(running => running?.neighbors)
+// What the running radios know of their neighbors and have offered them, which is all that
+// greetings can change.
+pub fn Network.knowledge(self) -> List<(Map<Id, Neighbor>, Set<Id>)> {
+  @radios.filter_map(slot => slot.map(running => (running.neighbors, running.offer)))
 }
 
 // Sends a message, which each radio repeats or not by its own rules. The radios share one channel,
@@ -205,7 +206,7 @@ fn Network.transmit(edit self, message: MessageId, transmitter: Id) -> Reception
 
   claim every home: Id {
     @has_decided(home, message)
-      == ((old self).has_decided(home, message) or (old self).trusts(home, transmitter))
+      == ((old self).has_decided(home, message) or (old self).was_considered(home, transmitter))
   }
 
   var reception = Reception {}
@@ -226,7 +227,7 @@ fn Network.transmit(edit self, message: MessageId, transmitter: Id) -> Reception
     invariant every home: Id {
       @has_decided(home, message)
         == ((old self).has_decided(home, message)
-          or (listeners[..at].has(home) and (old self).trusts(home, transmitter)))
+          or (listeners[..at].has(home) and (old self).was_considered(home, transmitter)))
     }
 
     edit running = @radios[listener] else continue

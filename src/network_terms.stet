@@ -26,6 +26,13 @@ spec fn Network.is_asked(self, listener: Id, transmitter: Id) -> Bool {
     and running.neighbors[transmitter].greeting.repeaters.has(running.id)
 }
 
+// Says that `listener` hears `transmitter`, and takes a copy from it as the last word.
+spec fn Network.was_considered(self, listener: Id, transmitter: Id) -> Bool {
+  @hears(listener, transmitter)
+    and @radios[listener] is some(running)
+    and running.was_considered_by(transmitter)
+}
+
 spec fn Network.has_decided(self, home: Id, message: MessageId) -> Bool {
   home < @radios.size and @radios[home] is some(running) and running.has_decided(message)
 }
@@ -39,6 +46,7 @@ spec fn Network.is_same_but_for_messages(self, other: Network) -> Bool {
           and now.id == before.id
           and now.power == before.power
           and identical(now.neighbors, before.neighbors)
+          and identical(now.offer, before.offer)
         none => other.radios[home] is none
       }
     }

@@ -28,14 +28,18 @@ pub fn Greeting.answers(self, home: Id) -> Bool { @unconfirmed.has(home) or @two
 // Tells one message from another. Every copy of a message has the same one.
 pub type MessageId = Size
 
-// `age` counts the times that this radio has greeted since it heard `greeting`.
-pub data Neighbor { greeting: Frozen<Greeting>, age: Size }
+pub data Neighbor {
+  greeting: Frozen<Greeting>,
+  age: Size,                // the times that this radio has greeted since it heard `greeting`
+  is_behind: Bool = false,  // This radio has offered to reach more homes since then.
+}
 
 pub type Radio {
   pub readonly id: Id,
   pub power: Power,
   pub readonly neighbors: Map<Id, Neighbor> = Map(),
-  decided: Set<MessageId> = Set(),  // the messages that this radio won't transmit again
+  pub readonly offer: Set<Id> = Set(),  // the homes that it would reach, as it last announced
+  decided: Set<MessageId> = Set(),      // the messages that this radio won't transmit again
 }
   // No decision is forgotten, so no message is transmitted twice.
   claim every method {
@@ -55,6 +59,13 @@ pub spec fn Radio.has_decided(self, message: MessageId) -> Bool { @decided.has(m
 pub spec fn Radio.is_two_way(self, other: Id) -> Bool {
   @neighbors.get(other) is some(neighbor)
     and (neighbor.greeting.unconfirmed.has(@id) or neighbor.greeting.two_way.has(@id))
+}
+
+// Says that `other` has appointed this radio, or left it out knowing all the homes that it reaches.
+pub spec fn Radio.was_considered_by(self, other: Id) -> Bool {
+  @is_two_way(other)
+    and (@neighbors[other].greeting.repeaters.has(@id)
+      or (@neighbors[other].greeting.two_way.has(@id) and not @neighbors[other].is_behind))
 }
 
 // Says that `home` is two hops away, and that `repeater` is willing and has two-way links to both
@@ -115,7 +126,14 @@ pub fn Radio.greet(edit self) -> Greeting {
   claim @could_say(result)
 
   @neighbors.retain((_, neighbor) => neighbor.age < missed_greetings_limit)
-  for _, edit neighbor in @neighbors { neighbor.age += 1 }
+  offer = Set.of(@neighbors.keys().filter(other => @power != :unwilling and @answers_me(other)))
+  has_news = not @offer.has_all(offer)
+  @offer = offer
+  for _, edit neighbor in @neighbors {
+    neighbor.age += 1
+    if has_news { neighbor.is_behind = true }
+  }
+
   @greeting()
 }
 
@@ -198,20 +216,25 @@ pub fn Radio.send(edit self, message: MessageId) {
 
 // Returns whether to repeat a message that was just heard from `transmitter`.
 //
-// The first copy over a two-way link decides. If that transmitter didn't appoint this radio, its
-// own repeaters cover all of this radio's neighbors, so a later request would add nothing. A copy
-// over a one-way link gives no such assurance, and so mustn't decide.
+// The first copy from a transmitter that considered this radio decides. If it left this radio out,
+// its own repeaters cover all of this radio's neighbors, so a later request would add nothing. One
+// that chose before it knew of the link, or of those neighbors, gives no such assurance.
 pub fn Radio.hear_message(edit self, message: MessageId, transmitter: Id) -> Bool {
   claim result
     == (not (old @decided).has(message)
       and @power != :unwilling
       and @is_two_way(transmitter)
       and @neighbors[transmitter].greeting.repeaters.has(@id))
-  claim @decided.has(message) == ((old @decided).has(message) or @is_two_way(transmitter))
+  claim @decided.has(message) == ((old @decided).has(message) or @was_considered_by(transmitter))
 
   if @decided.has(message) or not @answers_me(transmitter) { return false }
-  @decided.add(message)
-  @power != :unwilling and @neighbors[transmitter].greeting.repeaters.has(@id)
+  neighbor = @neighbors[transmitter]
+  is_asked = neighbor.greeting.repeaters.has(@id)
+  if is_asked or (neighbor.greeting.two_way.has(@id) and not neighbor.is_behind) {
+    @decided.add(message)
+  }
+
+  is_asked and @power != :unwilling
 }
 
 fn Radio.is_listed_by(self, other: Id) -> Bool {

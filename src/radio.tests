@@ -88,7 +88,7 @@ test "a repeater repeats each message once" {
   expect radio.hear_message(8, 2)
 }
 
-test "the first copy over a two-way link decides" {
+test "the first copy from a neighbor that considered me decides" {
   var radio = radio_that_heard([appointing_me(1), from(2, :battery, [me])])
   expect not radio.hear_message(7, 2)
   expect not radio.hear_message(7, 1)
@@ -99,6 +99,25 @@ test "a copy over a one-way link, or from a stranger, leaves the decision open" 
   expect not radio.hear_message(7, 2)
   expect not radio.hear_message(7, 3)
   expect radio.hear_message(7, 1)
+}
+
+test "a copy from a neighbor that doesn't count the link yet leaves the decision open" {
+  unsure = Greeting { ..from(2, :battery, []), unconfirmed: [me] }
+  var radio = radio_that_heard([appointing_me(1), unsure])
+  expect not radio.hear_message(7, 2)
+  expect radio.hear_message(7, 1)
+}
+
+test "a copy from a neighbor that chose before I offered more leaves the decision open" {
+  var radio = radio_that_heard([appointing_me(1), from(2, :battery, [me])])
+  _ = radio.greet()
+  expect not radio.hear_message(7, 2)
+  expect radio.hear_message(7, 1)
+
+  radio.hear_greeting(Frozen.of(from(2, :battery, [me])))
+  _ = radio.greet()
+  expect not radio.hear_message(8, 2)
+  expect not radio.hear_message(8, 1)
 }
 
 test "a radio doesn't repeat its own message" {
