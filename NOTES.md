@@ -22,7 +22,8 @@
 1. My repeaters cover every home two hops away that I know a willing neighbor can reach.
 2. A one-way link never counts as coverage, on the first hop or on the second.
 3. Nobody stays on my list if the same homes would be covered without them.
-4. A radio on a battery is only appointed for a home that no neighbor with backup power reaches.
+4. A radio on a battery is only appointed for a home that neither my other repeaters nor any
+   neighbor with backup power reaches.
 5. My radio repeats a message at most once, only when it's asked to, and never if I'm unwilling.
 6. Once the radios have caught up with the last change, a message reaches every home that's joined
    to its sender by two-way links through willing radios.

@@ -65,7 +65,8 @@ src/repeaters.stet). They're about the links as its neighbors' last greetings ga
 - Only two-way links count toward that, on both hops. Each repeater is a willing, two-way neighbor,
   and the greeting lists as two-way only those neighbors that said they heard this radio list them.
 - Each repeater covers a home that no other one does. The list isn't always the shortest possible.
-- A repeater on a battery covers a home that no neighbor with backup power does.
+- A repeater on a battery covers a home that neither the other repeaters nor any neighbor with
+  backup power does. So no battery could be spared by appointing homes with backup power instead.
 
 While a radio stays on, it repeats a message at most once, never its own, only while it's willing,
 and only for a two-way neighbor that appointed it. A change of power leaves all that it knows.

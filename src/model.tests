@@ -122,8 +122,9 @@ pub fn expect_right_choice(
 ) {
   expect covered(chosen) == covered(homes)
   for repeater in chosen {
-    expect covered(chosen.filter(other => other != repeater)) != covered(chosen)
-    expect backups.has(repeater) or covered(backups + [repeater]) != covered(backups)
+    others = chosen.filter(other => other != repeater)
+    expect covered(others) != covered(chosen)
+    expect backups.has(repeater) or covered(others + backups) != covered(chosen)
     expect not homes.any(earlier => {
       earlier < repeater
         and backups.has(earlier) == backups.has(repeater)

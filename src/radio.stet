@@ -78,6 +78,11 @@ pub spec fn Radio.covers(self, repeater: Id, home: Id) -> Bool {
     and not @is_two_way(home)
 }
 
+// Says that the repeater at `at` covers `home`, and that no other does.
+spec fn Radio.depends_on(self, home: Id, appointed: [Id], at: Int) -> Bool {
+  every other in 0..appointed.size { @covers(appointed[other], home) == (other == at) }
+}
+
 spec fn Radio.has_backup(self, other: Id) -> Bool {
   @neighbors.get(other) is some(neighbor) and neighbor.greeting.power == :backup
 }
@@ -157,16 +162,14 @@ fn Radio.greeting(self) -> Greeting {
 
   // Each repeater covers a home that no other does.
   claim every at in 0..result.repeaters.size {
-    any home: Id {
-      every other in 0..result.repeaters.size {
-        @covers(result.repeaters[other], home) == (other == at)
-      }
-    }
+    any home: Id { @depends_on(home, result.repeaters, at) }
   }
 
-  // A repeater on a battery covers a home that no neighbor with backup power does.
-  claim every repeater in result.repeaters {
-    @has_backup(repeater) or any home: Id { @covers(repeater, home) and @is_beyond_backup(home) }
+  // If it's on a battery, one such home is beyond every neighbor with backup power, too.
+  claim every at in 0..result.repeaters.size {
+    @has_backup(result.repeaters[at]) or any home: Id {
+      @depends_on(home, result.repeaters, at) and @is_beyond_backup(home)
+    }
   }
 
   // Nobody is appointed who has refused, or who isn't known to hear the appointment.
@@ -199,9 +202,8 @@ fn Radio.greeting(self) -> Greeting {
     if repeaters.is_beyond_backup(home, candidates) { @is_beyond_backup(home) }
   }
 
-  prove every repeater in chosen {
-    @has_backup(repeater.id)
-      or any home in repeater.reaches { @covers(repeater.id, home) and @is_beyond_backup(home) }
+  prove every at in 0..chosen.size, home: Id {
+    if repeaters.depends_on(home, chosen, at) { @depends_on(home, appointed, at) }
   }
 
   Greeting { sender: @id, power: @power, one_way, unconfirmed, two_way, repeaters: appointed }

@@ -20,7 +20,8 @@ pub spec fn is_beyond_backup(home: Id, candidates: [Candidate]) -> Bool {
 }
 
 // Returns candidates that cover all the homes that any of them reaches, with none to spare. One
-// that's on a battery is only chosen for a home that's beyond those with backup power.
+// that's on a battery is only chosen for a home that's beyond the rest of the choice, and beyond
+// all those with backup power.
 pub fn choose(candidates: [Candidate]) -> List<Candidate> {
   claim every repeater in result { candidates.has(repeater) }
   claim every candidate in candidates {
@@ -31,8 +32,10 @@ pub fn choose(candidates: [Candidate]) -> List<Candidate> {
     any home in result[at].reaches { depends_on(home, result, at) }
   }
 
-  claim every repeater in result {
-    repeater.has_backup or any home in repeater.reaches { is_beyond_backup(home, candidates) }
+  claim every at in 0..result.size {
+    result[at].has_backup or any home in result[at].reaches {
+      depends_on(home, result, at) and is_beyond_backup(home, candidates)
+    }
   }
 
   // The shortlist only keeps the answer short. The rules above hold whatever is on it.
@@ -102,8 +105,10 @@ fn drop_redundant(candidates: [Candidate]) -> List<Candidate> {
     any home in result[at].reaches { depends_on(home, result, at) }
   }
 
-  claim every repeater in result {
-    repeater.has_backup or any home in repeater.reaches { is_beyond_backup(home, candidates) }
+  claim every at in 0..result.size {
+    result[at].has_backup or any home in result[at].reaches {
+      depends_on(home, result, at) and is_beyond_backup(home, candidates)
+    }
   }
 
   last_chance = last_to_reach(candidates)
@@ -113,7 +118,10 @@ fn drop_redundant(candidates: [Candidate]) -> List<Candidate> {
     invariant every home, last in last_chance { last >= at or covered.has(home) }
     invariant every index in 0..kept.size {
       any home in kept[index].reaches {
-        last_chance.has(home) and last_chance[home] < at and depends_on(home, kept, index)
+        last_chance.has(home)
+          and last_chance[home] < at
+          and depends_on(home, kept, index)
+          and (kept[index].has_backup or is_beyond_backup(home, candidates))
       }
     }
 

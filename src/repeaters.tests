@@ -31,6 +31,10 @@ test "a battery that has to repeat anyway makes a home with backup power redunda
   expect chosen_ids([backup(1, [10]), battery(2, [10, 11])]) == [2]
 }
 
+test "a battery isn't kept for a home that another battery has to cover anyway" {
+  expect chosen_ids([battery(1, [10, 11]), battery(2, [10, 12]), backup(3, [11])]) == [2, 3]
+}
+
 test "one neighbor that reaches everyone is preferred to several, wherever it's listed" {
   var candidates: List<Candidate> = [battery(1, [10]), battery(2, [11]), battery(3, [12])]
   candidates.insert(each(0..=3), battery(4, [10, 11, 12]))
