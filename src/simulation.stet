@@ -125,6 +125,10 @@ fn Simulation.take_turn(edit self) {
   proved require @can_time(@turns_taken)
   claim @turns_taken == old @turns_taken + 1 and @has_schedule_of(old self)
 
+  // The radio whose turn it is greets, and no other.
+  claim Network.greet.calls.size == 1
+  claim before Network.greet(_, greeter) { greeter == old @turns_taken % (old @appointed).size }
+
   // What it reports is the appointment of the radio whose turn it is, at that turn's time.
   claim (old @history.entries).size <= @history.entries.size
   claim every entry in @history.entries[(old @history.entries).size..] {
