@@ -88,10 +88,10 @@ These are about the real links, in a neighborhood of any size (src/network.stet)
 
 ### Proved of the command
 
-- Turns to greet are spaced evenly over the interval, with no drift, and an appointment gets the
-  time of its radio's turn. Each event comes after the turns that are due before it, and before the
-  rest. Putting the file's events in order is only tested, and so is that it changes nothing to
-  count quiet rounds without playing them.
+- Turns to greet go to each radio in order, spaced evenly over the interval with no drift, and an
+  appointment gets the time of its radio's turn. Each event comes after the turns that are due
+  before it, and before the rest. Putting the file's events in order is only tested, and so is that
+  it changes nothing to count quiet rounds without playing them.
 - Apart from `--help`, it only exits with 0 if it has printed the whole report, and it returns 3 if
   writing fails. What the report says is only tested.
 
@@ -110,10 +110,10 @@ Other random tests have the radios greet in a new order each round. They also ch
 the radios are still catching up (src/network.tests):
 
 - A link that has only been one-way doesn't count, even if it reverses once.
-- If links and radios have only been added, a message still reaches each home that had a two-way
-  path through willing radios.
+- If links and radios have only been added since they last caught up, a message still reaches each
+  home that had a two-way path through willing radios then.
 
-Mistakes in the file, the
-report's layout and the exit codes are tested on examples, and test/lost-output.sh writes to a full
-disk. test/large.sh runs 2,500 homes for a year, which takes 5 to 8 seconds. Very dense
-neighborhoods are slower: 500 homes that each hear 250 took half a minute for 20 messages.
+Mistakes in the file, the report's layout and the exit codes are tested on examples, and
+test/lost-output.sh writes to a full disk. test/large.sh runs 2,500 homes for a year, which takes 5
+to 8 seconds. Very dense neighborhoods are slower: 500 homes that each hear 250 took 20 to 30
+seconds for 20 messages.
