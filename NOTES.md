@@ -2,25 +2,12 @@
 
 ## Open questions
 
-- **How soon does a one-way link stop counting?** No radio can tell that a link has just turned
-  one-way, since it only finds out from greetings. So the rules below are about what a radio knows,
-  and what it knows catches up with the real links within six rounds of greetings. A message that's
-  sent before then can miss homes, and the report says so. A one-way link that reverses its
-  direction twice or more can pass for two-way during those rounds too, since it may have carried
-  every greeting both ways.
-- **Should the channel really jam?** The spec only asks for airtime, so collisions aren't simulated.
-  That flatters flooding, which loses nothing here however many radios repeat.
-- **What's a "willing" radio?** Each home says so itself: a radio that's set to `unwilling` sends
-  and receives, but never repeats.
-- **Do unwilling radios repeat in the flooding that we compare with?** No. If they did, the
-  repeaters would get the credit for airtime that those homes saved by refusing.
-- **How strong is the preference for backup power?** It comes before the length of the list: two
-  homes with backup power are chosen over one on a battery that covers the same homes.
-- **How large a neighborhood has to be quick?** The spec gives no size. At least one round of
-  greetings is played in each long gap between events, even after a mere message, so a dense
-  neighborhood with many messages is slow. Remembering that the radios are quiet would mend that.
-- **Should names be restricted?** Any word is accepted. A home called `nobody`, or one with a comma
-  or a control character in its name, makes the report ambiguous. The file could be refused instead.
+- **Does rule 11 cover a home that only overhears a repeater?** A home at the far end of a one-way
+  link gets a message only if the radio that it hears happens to repeat. If that radio runs low and
+  is spared, the home stops getting them. Keeping the radio on the list would break rules 2, 3 and
+  10, so rule 11 is taken to be about the homes of rule 6.
+- **Does going flat again move `flat at`?** It doesn't. A radio that's set to `battery` with no
+  charge left prints `goes flat`, but the table keeps the time at which the charge ran out.
 
 ## Rules that must always hold
 
@@ -36,9 +23,22 @@
    radio or willing home never costs those homes a message, even while the radios catch up with it.
 8. A message never takes more airtime than flooding it would, and the totals don't hide what the
    greetings cost.
+9. A radio loses exactly the charge that it spends, and a flat one neither transmits nor hears.
+10. A low radio is only appointed for a home that neither my other repeaters nor any willing
+    neighbor that isn't low reaches.
+11. A battery turning low never costs any home a message, even while the radios catch up with it.
 
 ## Other rules
 
+- A radio only learns of a change from greetings. So the rules on its repeaters are about what it
+  knows, which catches up with the real links and batteries within six rounds. A message that's sent
+  before then can miss homes, and the report says so. Until then a link that has just turned one-way
+  can still count, and so can one that has reversed twice or more. A neighbor that's spared for its
+  low battery can be replaced by one that has just failed.
+- Each home says itself whether it's willing. A radio that's set to `unwilling` sends and receives,
+  but never repeats, even in the flooding that we compare with.
+- Neighbors prefer backup power, then batteries, then low batteries. That comes before the length of
+  the list: two homes with backup power are chosen over one on a battery that covers the same homes.
 - The radios have been on before the clock starts, so they have their repeaters at 0s. Those early
   greetings aren't counted as airtime.
 - The radios greet in the order of the `home` lines, spaced evenly over the interval. An earlier
@@ -53,18 +53,40 @@
   That's a two-way neighbor that appointed it, or that left it out while counting the link and
   knowing all the homes that it reaches. It receives other copies too, but doesn't repeat them.
 - A message spreads in an instant, with the radios transmitting one at a time. Nothing collides,
-  nothing is lost on a working link, and a message that was missed isn't sent again.
+  which flatters flooding. Nothing is lost on a working link, and a message that was missed isn't
+  sent again.
 - A miss gets the first reason that fits: the radio is off; it has a two-way path through willing
   radios, so they hadn't caught up; flooding would reach it, so it's beyond a one-way link; it would
   be reached if unwilling radios repeated too; or else it's out of reach.
-- Batteries fail when the file says so. Transmitting doesn't drain them.
+- A home's battery only runs down once it has been given a charge, which has to be more than zero.
+  A new charge replaces what was left.
+- While a radio is `battery` or `unwilling`, each second takes a second of its charge, and so does
+  each byte that it transmits, headers included. Greetings before the clock starts are free.
+- A battery is low with `--low-at` or less left. `runs low` is only printed when draining takes it
+  there, and not when a radio is given a low charge or is switched to one.
+- A greeting's header says whether its radio was on a low battery as it began, even before the clock
+  starts. A radio on backup power is never low. A low radio still repeats when asked.
+- A greeting or a message is finished first, with all its repeats, and then takes whatever is left.
+- A flat radio is off, as by `set NAME off`. A new charge puts it back on as it was last set, and
+  backup power does too. Set to `battery` or `unwilling` with no charge left, it goes flat again.
+- Running low or flat by listening comes at its exact time, before any event or greeting then. By
+  transmitting, it comes just after that greeting's or message's lines. Homes that do so together go
+  in the order of the `home` lines, each low before flat.
+- The table of batteries has each home that's ever given a charge, in the order of the `home` lines.
+  It counts all of a home's repeats, even those on backup power or before its first charge.
+- The table's last column plays the file again with flooding and no greetings, so its radios go flat
+  at their own times. The other flooding figures use the radios that are on in the real run.
 - Airtime is added up over all the radios, at 1,200 bits a second. A transmission has a 12-byte
   header, and then the message's bytes, or 3 bytes for each neighbor in a greeting.
 - Events can be listed in any order. Those at the same time happen in the file's order, and before
   a greeting that's due then. The run ends with the last event.
 - A name is one word, its case matters, and its `home` line has to come before any other use.
+  Any word is accepted, though `nobody`, a comma or a control character makes the report ambiguous.
 - A line ends at LF or CR LF, and not at a CR alone. A tab, a control character or a direction mark
   in a name or a message is printed as U+FFFD.
 - A link line replaces whatever the pair had, so `oneway A B` and then `oneway B A` leaves a link
   from B to A only.
-- The interval between greetings is at least 1s.
+- The interval between greetings is at least 1s, and so is `--low-at`.
+- Quiet time is quick, even while batteries drain, but no size of neighborhood is promised to be. At
+  least one round of greetings is played in each long gap between events, and a few after a battery
+  runs low or flat. So a dense neighborhood in which much happens is slow.
