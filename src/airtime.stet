@@ -2,7 +2,7 @@
 import ./radio { Greeting }
 
 const bytes_per_second = 150  // 1,200 bits a second
-const header_bytes = 12
+const header_bytes = 12       // A greeting's has its sender's power, and whether it's low.
 const bytes_per_neighbor = 3  // an address, which list it's in, and whether it's a repeater
 
 pub fn message_bytes(text: Str) -> Int { header_bytes + text.size }

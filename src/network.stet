@@ -68,15 +68,15 @@ pub fn Network.set_power(edit self, home: Id, power: Power?) {
 }
 
 // Has a radio greet all who can hear it. Returns none if it's off.
-pub fn Network.greet(edit self, home: Id) -> Frozen<Greeting>? {
+pub fn Network.greet(edit self, home: Id, is_low: Bool = false) -> Frozen<Greeting>? {
   claim (result is not none) == (old self).is_on(home)
   claim match result {
-    some(greeting) => @is_after_greeting(old self, home, greeting)
+    some(greeting) => @is_after_greeting(old self, home, greeting) and greeting.is_low == is_low
     none => identical(self, old self)
   }
 
   edit sender = @radios[home] else return none
-  greeting = Frozen.of(sender.greet())
+  greeting = Frozen.of(sender.greet(is_low))
   spec greeted = self
   listeners = @links.listeners_of(home)
   for at, listener in listeners {
@@ -97,10 +97,11 @@ pub fn Network.greet(edit self, home: Id) -> Frozen<Greeting>? {
 }
 
 // Has the radios greet in turn for long enough to catch up, whatever they believed before. Returns
-// each one's repeaters.
-pub fn Network.catch_up(edit self) -> List<List<Id>> {
+// each one's repeaters. `low` has the radios that are on a low battery.
+pub fn Network.catch_up(edit self, low: Set<Id>) -> List<List<Id>> {
   claim @is_caught_up() and @has_same_setup(old self)
   claim Network.greet.calls.size == 6 * @radios.size
+  claim before Network.greet(_, home, is_low) { is_low == low.has(home) }
 
   home_count = @radios.size
   var appointed = List.filled(home_count, List<Id>())
@@ -114,7 +115,7 @@ pub fn Network.catch_up(edit self) -> List<List<Id>> {
 
       spec before = self
       spec turns = turns_had(home_count, round, home)
-      if @greet(home) is some(greeting) {
+      if @greet(home, low.has(home)) is some(greeting) {
         proof greeting_makes_progress(before, self, home, greeting, turns)
         appointed[home] = greeting.repeaters.sorted()
       }

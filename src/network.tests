@@ -147,6 +147,26 @@ test "while nothing fails, a message reaches everyone that it did before" (seed:
   }
 }
 
+test "batteries that turn low cost nobody a message, even as links and radios are added" (
+  seed: u32,
+) {
+  var rng = random.new(seed), world = World.new(), network = Network.new(model.home_count)
+  stir(edit world, edit network, edit rng)
+  _ = settle(edit network, edit rng)
+  senders = homes().filter(home => world.is_on(home))
+  joined = senders.map(sender => world.joined_to(sender, (from, to) => world.is_two_way(from, to)))
+  var order = homes(), low = Set<Id>()
+  for round in 0..8 {
+    rng.shuffle(edit order)
+    for home in order {
+      if rng.below(4) == 0 { low.add(home) }
+      if round >= 2 and rng.below(8) == 0 { world.improve(edit network, edit rng) }
+      _ = network.greet(home, low.has(home))
+      for at, sender in senders { expect network.send(sender).reached.has_all(joined[at]) }
+    }
+  }
+}
+
 test "even with stale beliefs, only radios that flooding would use repeat, once each" (seed: u32) {
   var rng = random.new(seed), world = World.new(), network = Network.new(model.home_count)
   stir(edit world, edit network, edit rng)

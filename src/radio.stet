@@ -1,6 +1,6 @@
 // The rules that each radio follows. A radio knows nothing but what it has heard, and has no clock
 // apart from its own greetings.
-import ./repeaters { Candidate, Id }
+import ./repeaters { Candidate, Id, Source }
 
 // A neighbor is forgotten when it has missed this many greetings in a row.
 pub const missed_greetings_limit = 3
@@ -14,6 +14,7 @@ pub type Power = backup | battery | unwilling
 pub data Greeting {
   sender: Id,
   power: Power,
+  is_low: Bool = false,   // The sender was on a low battery as it began.
   one_way: List<Id>,      // The sender hears these, but they don't list it.
   unconfirmed: List<Id>,  // These list the sender, but only as one-way.
   two_way: List<Id>,
@@ -24,6 +25,11 @@ pub fn Greeting.lists(self, home: Id) -> Bool { @one_way.has(home) or @answers(h
 
 // Whether the sender has heard a greeting in which `home` listed it.
 pub fn Greeting.answers(self, home: Id) -> Bool { @unconfirmed.has(home) or @two_way.has(home) }
+
+// What the sender would repeat on, if it's willing.
+fn Greeting.source(self) -> Source {
+  if @power == :backup { :backup } else if @is_low { :low_battery } else { :battery }
+}
 
 // Tells one message from another. Every copy of a message has the same one.
 pub type MessageId = Size
@@ -91,6 +97,14 @@ spec fn Radio.is_beyond_backup(self, home: Id) -> Bool {
   every other: Id { not (@has_backup(other) and @covers(other, home)) }
 }
 
+spec fn Radio.is_low(self, other: Id) -> Bool {
+  @neighbors.get(other) is some(neighbor) and neighbor.greeting.is_low and not @has_backup(other)
+}
+
+spec fn Radio.is_beyond_all_but_low(self, home: Id) -> Bool {
+  every other: Id { @is_low(other) or not @covers(other, home) }
+}
+
 // Says that `greeting` passes on what this radio knows, and has repeaters that cover what they can.
 pub spec fn Radio.could_say(self, greeting: Greeting) -> Bool {
   greeting.sender == @id
@@ -115,8 +129,9 @@ pub fn Radio.hear_greeting(edit self, greeting: Frozen<Greeting>) {
 }
 
 // Call this once in each round. It forgets the neighbors that have gone quiet, and chooses the
-// repeaters again from those that are left.
-pub fn Radio.greet(edit self) -> Greeting {
+// repeaters again from those that are left. `is_low` is whether it's on a low battery, which only
+// matters to its neighbors' choices.
+pub fn Radio.greet(edit self, is_low: Bool = false) -> Greeting {
   claim every other: Id {
     @neighbors.has(other)
       == ((old @neighbors).get(other) is some(neighbor) and neighbor.age < missed_greetings_limit)
@@ -127,7 +142,7 @@ pub fn Radio.greet(edit self) -> Greeting {
       and neighbor.age == (old @neighbors)[other].age + 1
   }
 
-  claim result == @greeting()
+  claim result == @greeting(is_low) and result.is_low == is_low
   claim @could_say(result)
 
   @neighbors.retain((_, neighbor) => neighbor.age < missed_greetings_limit)
@@ -139,11 +154,11 @@ pub fn Radio.greet(edit self) -> Greeting {
     if has_news { neighbor.is_behind = true }
   }
 
-  @greeting()
+  @greeting(is_low)
 }
 
-fn Radio.greeting(self) -> Greeting {
-  claim result.sender == @id and result.power == @power
+fn Radio.greeting(self, is_low: Bool) -> Greeting {
+  claim result.sender == @id and result.power == @power and result.is_low == is_low
   claim every other: Id { result.two_way.has(other) == @is_two_way(other) }
   claim every other: Id {
     result.unconfirmed.has(other) == (@is_listed_by(other) and not @is_two_way(other))
@@ -169,6 +184,13 @@ fn Radio.greeting(self) -> Greeting {
   claim every at in 0..result.repeaters.size {
     @has_backup(result.repeaters[at]) or any home: Id {
       @depends_on(home, result.repeaters, at) and @is_beyond_backup(home)
+    }
+  }
+
+  // If its battery is low, one such home is beyond every willing neighbor that isn't low.
+  claim every at in 0..result.repeaters.size {
+    not @is_low(result.repeaters[at]) or any home: Id {
+      @depends_on(home, result.repeaters, at) and @is_beyond_all_but_low(home)
     }
   }
 
@@ -198,15 +220,29 @@ fn Radio.greeting(self) -> Greeting {
     if @covers(neighbor, home) { repeaters.is_covered(home, chosen) }
   }
 
+  prove every home: Id, source: Source {
+    if source != :backup and repeaters.is_beyond_better(home, source, candidates) {
+      @is_beyond_backup(home)
+    }
+  }
+
   prove every home: Id {
-    if repeaters.is_beyond_backup(home, candidates) { @is_beyond_backup(home) }
+    if repeaters.is_beyond_better(home, :low_battery, candidates) { @is_beyond_all_but_low(home) }
   }
 
   prove every at in 0..chosen.size, home: Id {
     if repeaters.depends_on(home, chosen, at) { @depends_on(home, appointed, at) }
   }
 
-  Greeting { sender: @id, power: @power, one_way, unconfirmed, two_way, repeaters: appointed }
+  Greeting {
+    sender: @id,
+    power: @power,
+    is_low,
+    one_way,
+    unconfirmed,
+    two_way,
+    repeaters: appointed,
+  }
 }
 
 // Call this as the radio sends a message of its own, so that it doesn't repeat the echo.
@@ -253,7 +289,8 @@ fn Radio.answers_me(self, other: Id) -> Bool {
 spec fn Radio.is_described_by(self, candidate: Candidate) -> Bool {
   @is_two_way(candidate.id)
     and @neighbors[candidate.id].greeting.power != :unwilling
-    and candidate.has_backup == @has_backup(candidate.id)
+    and (candidate.source == :backup) == @has_backup(candidate.id)
+    and (candidate.source == :low_battery) == @is_low(candidate.id)
     and every home: Id { candidate.reaches.has(home) == @covers(candidate.id, home) }
 }
 
@@ -269,7 +306,7 @@ fn Radio.candidates(self, two_way: [Id]) -> List<Candidate> {
     greeting = @neighbors[id].greeting
     Candidate {
       id,
-      has_backup: greeting.power == :backup,
+      source: greeting.source(),
       reaches: greeting.two_way.filter(home => home != @id and not nearby.has(home)),
     }
   })

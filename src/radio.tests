@@ -64,6 +64,16 @@ test "the choice follows a neighbor's power" {
   ]) == [1]
 }
 
+fn from_low(sender: Id, take two_way: List<Id>) -> Greeting {
+  Greeting { ..from(sender, :battery, two_way), is_low: true }
+}
+
+test "a low neighbor is spared if a willing one that isn't low reaches its homes" {
+  expect appointed_after([from_low(1, [me, 5]), from(2, each(:battery, :backup), [me, 5])]) == [2]
+  expect appointed_after([from_low(1, [me, 5]), from(2, :unwilling, [me, 5])]) == [1]
+  expect appointed_after([from_low(1, [me, 5]), from_low(2, [me, 5])]) == [1]
+}
+
 test "the lowest id wins a tie, whoever was heard first" {
   expect appointed_after([from(2, :battery, [me, 5]), from(1, :battery, [me, 5])]) == [1]
 }
@@ -86,6 +96,12 @@ test "a repeater repeats each message once" {
   expect not radio.hear_message(7, 1)
   expect not radio.hear_message(7, 2)
   expect radio.hear_message(8, 2)
+}
+
+test "a low radio says so, and still repeats when asked" {
+  var radio = radio_that_heard([appointing_me(1)])
+  expect radio.greet(is_low: true).is_low
+  expect radio.hear_message(7, 1)
 }
 
 test "the first copy from a neighbor that considered me decides" {

@@ -3,8 +3,15 @@
 // A radio's number, which is also its home's.
 pub type Id = Size
 
+// What a neighbor would repeat on. The higher its rank, the more it's preferred.
+pub table Source | rank: Int {
+  low_battery    | 0
+  battery        | 1
+  backup         | 2
+}
+
 // A neighbor that could repeat, and the homes two hops away that it would reach.
-pub data Candidate { id: Id, has_backup: Bool, reaches: List<Id> }
+pub data Candidate { id: Id, source: Source, reaches: List<Id> }
 
 pub spec fn is_covered(home: Id, chosen: [Candidate]) -> Bool {
   any repeater in chosen { repeater.reaches.has(home) }
@@ -15,13 +22,16 @@ pub spec fn depends_on(home: Id, chosen: [Candidate], at: Int) -> Bool {
   every other in 0..chosen.size { chosen[other].reaches.has(home) == (other == at) }
 }
 
-pub spec fn is_beyond_backup(home: Id, candidates: [Candidate]) -> Bool {
-  every candidate in candidates { not (candidate.has_backup and candidate.reaches.has(home)) }
+// Says that no candidate that's preferred to `source` reaches `home`.
+pub spec fn is_beyond_better(home: Id, source: Source, candidates: [Candidate]) -> Bool {
+  every candidate in candidates {
+    not (candidate.source.rank > source.rank and candidate.reaches.has(home))
+  }
 }
 
-// Returns candidates that cover all the homes that any of them reaches, with none to spare. One
-// that's on a battery is only chosen for a home that's beyond the rest of the choice, and beyond
-// all those with backup power.
+// Returns candidates that cover all the homes that any of them reaches, with none to spare. Each is
+// only chosen for a home that's beyond the rest of the choice, and beyond all those with a better
+// source of power.
 pub fn choose(candidates: [Candidate]) -> List<Candidate> {
   claim every repeater in result { candidates.has(repeater) }
   claim every candidate in candidates {
@@ -29,12 +39,8 @@ pub fn choose(candidates: [Candidate]) -> List<Candidate> {
   }
 
   claim every at in 0..result.size {
-    any home in result[at].reaches { depends_on(home, result, at) }
-  }
-
-  claim every at in 0..result.size {
-    result[at].has_backup or any home in result[at].reaches {
-      depends_on(home, result, at) and is_beyond_backup(home, candidates)
+    any home in result[at].reaches {
+      depends_on(home, result, at) and is_beyond_better(home, result[at].source, candidates)
     }
   }
 
@@ -43,20 +49,24 @@ pub fn choose(candidates: [Candidate]) -> List<Candidate> {
   favored = shortlist(candidates)
   drop_redundant(
     candidates.sorted_by(
-      candidate => (Int(candidate.has_backup), Int(favored.has(candidate.id)), -candidate.id)
+      candidate => (candidate.source.rank, Int(favored.has(candidate.id)), -candidate.id)
     )
   )
 }
 
-// Guesses at a small cover, since finding the smallest takes exponential time. The batteries come
-// first, for the homes that only they reach, so that backup power is only asked for what's left.
+// Guesses at a small cover, since finding the smallest takes exponential time. The worst source
+// comes first, for the homes that only it reaches, so that a better one is only asked for the rest.
 fn shortlist(candidates: [Candidate]) -> Set<Id> {
-  backups = candidates.filter(candidate => candidate.has_backup)
-  batteries = candidates.filter(candidate => not candidate.has_backup)
+  backups = candidates.filter(candidate => candidate.source == :backup)
+  batteries = candidates.filter(candidate => candidate.source == :battery)
+  low = candidates.filter(candidate => candidate.source == :low_battery)
   within_backup = homes_reached(backups)
-  needed_batteries = greedy_cover(batteries, homes_reached(batteries).difference(within_backup))
-  needed_backups = greedy_cover(backups, within_backup.difference(homes_reached(needed_batteries)))
-  Set.of((needed_batteries + needed_backups).map(candidate => candidate.id))
+  within_battery = homes_reached(batteries).difference(within_backup)
+  var needed =
+    greedy_cover(low, homes_reached(low).difference(within_backup).difference(within_battery))
+  needed.append(greedy_cover(batteries, within_battery.difference(homes_reached(needed))))
+  needed.append(greedy_cover(backups, within_backup.difference(homes_reached(needed))))
+  Set.of(needed.map(candidate => candidate.id))
 }
 
 fn homes_reached(candidates: [Candidate]) -> Set<Id> {
@@ -92,7 +102,7 @@ fn greedy_cover(candidates: [Candidate], take homes: Set<Id>) -> List<Candidate>
 fn drop_redundant(candidates: [Candidate]) -> List<Candidate> {
   require every later in 0..candidates.size {
     every earlier in 0..later {
-      candidates[later].has_backup or not candidates[earlier].has_backup
+      candidates[earlier].source.rank <= candidates[later].source.rank
     }
   }
 
@@ -102,12 +112,8 @@ fn drop_redundant(candidates: [Candidate]) -> List<Candidate> {
   }
 
   claim every at in 0..result.size {
-    any home in result[at].reaches { depends_on(home, result, at) }
-  }
-
-  claim every at in 0..result.size {
-    result[at].has_backup or any home in result[at].reaches {
-      depends_on(home, result, at) and is_beyond_backup(home, candidates)
+    any home in result[at].reaches {
+      depends_on(home, result, at) and is_beyond_better(home, result[at].source, candidates)
     }
   }
 
@@ -121,7 +127,7 @@ fn drop_redundant(candidates: [Candidate]) -> List<Candidate> {
         last_chance.has(home)
           and last_chance[home] < at
           and depends_on(home, kept, index)
-          and (kept[index].has_backup or is_beyond_backup(home, candidates))
+          and is_beyond_better(home, kept[index].source, candidates)
       }
     }
 

@@ -1,9 +1,13 @@
 fn backup(id: Id, take reaches: List<Id>) -> Candidate {
-  Candidate { id, has_backup: true, reaches }
+  Candidate { id, source: :backup, reaches }
 }
 
 fn battery(id: Id, take reaches: List<Id>) -> Candidate {
-  Candidate { id, has_backup: false, reaches }
+  Candidate { id, source: :battery, reaches }
+}
+
+fn low(id: Id, take reaches: List<Id>) -> Candidate {
+  Candidate { id, source: :low_battery, reaches }
 }
 
 fn chosen_ids(candidates: [Candidate]) -> List<Id> {
@@ -33,6 +37,25 @@ test "a battery that has to repeat anyway makes a home with backup power redunda
 
 test "a battery isn't kept for a home that another battery has to cover anyway" {
   expect chosen_ids([battery(1, [10, 11]), battery(2, [10, 12]), backup(3, [11])]) == [2, 3]
+}
+
+test "two batteries are preferred to one that's low" {
+  expect chosen_ids([low(1, [10, 11]), battery(2, [10]), battery(3, [11])]) == [2, 3]
+}
+
+test "a low battery that has to repeat anyway makes better neighbors redundant" {
+  expect chosen_ids([backup(1, [10]), battery(2, [11]), low(3, [10, 11, 12])]) == [3]
+}
+
+test "batteries are only asked for the homes that low ones and backup power leave" {
+  candidates = [
+    battery(1, [10, 11, 12, 15]),
+    battery(2, [10, 11, 13]),
+    battery(3, [12, 13]),
+    low(4, [10, 11, 14]),
+    backup(5, [15]),
+  ]
+  expect chosen_ids(candidates) == [3, 4, 5]
 }
 
 test "one neighbor that reaches everyone is preferred to several, wherever it's listed" {
@@ -87,11 +110,11 @@ fn union_of(candidates: [Candidate]) -> Set<Id> {
 }
 
 test "the choice covers everyone, and no longer does if anyone is removed" (
-  neighbors: List<(Bool, List<FewHomes>)>,
+  neighbors: List<(Source, List<FewHomes>)>,
 ) {
   var candidates = List<Candidate>()
-  for id, (has_backup, homes) in neighbors {
-    candidates.push(Candidate { id, has_backup, reaches: homes.map(home => Id(home)) })
+  for id, (source, homes) in neighbors {
+    candidates.push(Candidate { id, source, reaches: homes.map(home => Id(home)) })
   }
 
   chosen = choose(candidates)

@@ -72,7 +72,7 @@ fn Simulation.new(plan: Scenario, interval: Interval) -> Simulation {
   var net = Network.new(plan.homes.size)
   for id, home in plan.homes { net.set_power(id, home.power) }
   for change in plan.links { net.links.set(change.from, change.to, change.link) }
-  appointed = net.catch_up()
+  appointed = net.catch_up(Set())
   Simulation { network: net, interval, history: History { first_repeaters: appointed }, appointed }
 }
 
@@ -127,7 +127,7 @@ fn Simulation.take_turn(edit self) {
 
   // The radio whose turn it is greets, and no other.
   claim Network.greet.calls.size == 1
-  claim before Network.greet(_, greeter) { greeter == old @turns_taken % (old @appointed).size }
+  claim before Network.greet(_, greeter, _) { greeter == old @turns_taken % (old @appointed).size }
 
   // What it reports is the appointment of the radio whose turn it is, at that turn's time.
   claim (old @history.entries).size <= @history.entries.size
