@@ -116,6 +116,7 @@ fn Audit.check_event(edit self, event: Event) {
 
       @caught_up_at = event.time + 6 * @interval
     }
+    :set_charge(_, _) => panic("no charges are drawn")
     :set_link(change) => {
       _ = @line_after("{at} ")
       @world.set_link(change.from, change.to, change.link)

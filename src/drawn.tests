@@ -92,6 +92,7 @@ fn file_text(plan: Scenario, edit rng: random.Rng) -> Text {
 fn action_text(action: Action) -> Text {
   match action {
     :set_power(home, power) => "set {names[home]} {power?.name else "off"}"
+    :set_charge(home, charge) => "charge {names[home]} {charge.micros()}us"
     :set_link(change) => link_text(change)
     :send(sender, text) => "send {names[sender]} {text}"
     :wait => "wait"

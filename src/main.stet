@@ -1,25 +1,29 @@
-// radios [--greet-every INTERVAL] [FILE]
+// radios [--greet-every INTERVAL] [--low-at TIME] [FILE]
 import cli
 import io
 import system
 import ./report
 import ./scenario
 import ./simulation
+import ./supply
 
 // Simulates a neighborhood's text radios, and shows who repeated each message, who missed it and
 // the airtime compared with flooding. FILE, or standard input, has lines like these:
 //
 //   home NAME POWER            POWER is backup, battery, unwilling or off
+//   charge NAME TIME           its battery lasts TIME while listening, less 1s for each byte sent
 //   link NAME OTHER...         NAME and each OTHER hear each other
 //   oneway NAME OTHER...       each OTHER hears NAME, but not the reverse
 //   cut NAME OTHER...          neither hears the other
 //   at TIME send NAME TEXT     TIME counts from the start, as in 90s or 1h30m
 //   at TIME set NAME POWER
+//   at TIME charge NAME TIME   replaces its charge
 //   at TIME link|oneway|cut NAME OTHER...
 //   at TIME wait               keeps the run going until then
 data Options {
   file: cli.File?,
   greet_every: simulation.Interval = 5m,  // the time between a radio's greetings
+  low_at: supply.LowMark = 1h,            // a battery is low with this much left, or less
 }
 
 Options is cli.Cli { file as "FILE" }
@@ -41,7 +45,7 @@ fn main() -> u8 {
     return io.report(1, "radios: line {e.number}: {system.unquoted_line(e.problem)}")
   }
 
-  output = report.write(plan.homes, simulation.run(plan, options.greet_every))
+  output = report.write(plan.homes, simulation.run(plan, options.greet_every, options.low_at))
   io.with_stdout(add => add(output)) catch e { return io.report(3, "radios: output was lost: {e}") }
   0
 }

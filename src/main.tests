@@ -125,6 +125,23 @@ test "a mistake in the file exits with 1, and one in the command with 2" with sc
   })
 }
 
+test "a charge has to be above zero, and --low-at at least 1s" with scenarios {
+  with_tool(() => {
+    expect run_command("", input: "home Ada battery\ncharge Ada 0s\n") == CommandResult {
+      exit_code: 1,
+      stderr: "radios: line 2: expected a charge above zero, such as 8h or 1h30m, but found \"0s\"\n",
+    }
+
+    file = "home Ada battery\ncharge Ada 2h\n"
+    expect run_command("--low-at {each("0s", "999999us")}", input: file) == CommandResult {
+      exit_code: 2,
+      stderr: "radios: --low-at: has to be at least 1s (see --help)\n",
+    }
+
+    expect run_command("--low-at 1s", input: "{file}at 9h wait").stdout.contains("Ada runs low\n")
+  })
+}
+
 test "output that's lost exits with 3, and says so"
     with Env = FakeEnv.new(),
       Stdin = FakeStdin.new("home Ada backup"),

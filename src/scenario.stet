@@ -3,13 +3,15 @@ import time
 import ./links { Link }
 import ./radio { Power }
 import ./repeaters { Id }
+import ./supply { Lifetime }
 
-// A power of none means that the radio is off.
-pub data Home { name: Text, power: Power? }
+// A power of none means that the radio is off. With no charge, it never runs down.
+pub data Home { name: Text, power: Power?, charge: Lifetime? = none }
 pub data LinkChange { from: Id, to: Id, link: Link }
 
 pub type Action =
   | set_power(home: Id, power: Power?)
+  | set_charge(home: Id, charge: Lifetime)
   | set_link(LinkChange)
   | send(sender: Id, text: Text)
   | wait
@@ -46,10 +48,13 @@ fn Parser.read_line(edit self, bytes: [u8]) {
   keyword = line.word("a keyword")
   if keyword == "home" {
     @read_home(edit line)
+  } else if keyword == "charge" {
+    home = @read_id(edit line)
+    @scenario.homes[home].charge = line.lifetime()
   } else if keyword == "at" {
     @read_event(edit line)
   } else {
-    link = link_named(keyword) else fail expected("home, link, oneway, cut or at", keyword)
+    link = link_named(keyword) else fail expected("home, charge, link, oneway, cut or at", keyword)
     @scenario.links.append(@read_links(edit line, link))
   }
 
@@ -71,10 +76,12 @@ fn Parser.read_event(edit self, edit line: Line) {
   at = line.time()
   actions: List<Action> = match line.word("an event") {
     "set" => [:set_power(@read_id(edit line), line.power())]
+    "charge" => [:set_charge(@read_id(edit line), line.lifetime())]
     "send" => [:send(@read_id(edit line), line.remainder("a message"))]
     "wait" => [:wait]
     keyword => {
-      link = link_named(keyword) else fail expected("send, set, link, oneway, cut or wait", keyword)
+      link = link_named(keyword)
+        else fail expected("send, set, charge, link, oneway, cut or wait", keyword)
       @read_links(edit line, link).map(change => Action.set_link(change))
     }
   }
@@ -145,6 +152,13 @@ fn Line.time(edit self) -> Duration {
   at = time.parse_duration(word) else fail expected(wanted, word)
   if at < 0s { fail expected(wanted, word) }
   at
+}
+
+fn Line.lifetime(edit self) -> Lifetime {
+  wanted = "a charge above zero, such as 8h or 1h30m"
+  word = @word(wanted)
+  length = time.parse_duration(word) else fail expected(wanted, word)
+  Lifetime.of(length) else fail expected(wanted, word)
 }
 
 fn expected(wanted: Str, found: Str) -> Problem {

@@ -32,26 +32,38 @@ test "events are put in order of time, and ties keep the file's order" {
   ]
 }
 
+test "a later charge line replaces an earlier one, and one with a time is an event" {
+  plan = parse(three_homes + "charge Bo 10h\nat 3m charge Cy 8h\ncharge Bo 1m30s")
+  expect plan.homes.map(home => home.charge) == [none, 90s, none]
+  expect plan.events == [Event { time: 3m, action: :set_charge(2, 8h) }]
+}
+
 fn problem_with(line: Str) -> Text {
   _ = parse(three_homes + line) catch e { return e.problem }
   "no problem"
 }
 
 test problem_with {
-  "house Di backup"    => `expected home, link, oneway, cut or at, but found "house"`
-  "home"               => "expected a name, but the line ends"
-  "home Ada battery"   => "there's already a home called Ada"
-  "home Di solar"      => `expected backup, battery, unwilling or off, but found "solar"`
-  "home Di backup too" => `expected the end of the line, but found "too"`
-  "link Ada"           => "expected a home's name, but the line ends"
-  "link Ada ada"       => "no home called ada comes before this line"
-  "link Ada Bo Ada"    => "a home can't have a link to itself"
-  "at 5 wait"          => `expected a time from the start, such as 90s or 1h30m, but found "5"`
-  "at -5m wait"        => `expected a time from the start, such as 90s or 1h30m, but found "-5m"`
-  "at 99999y wait"     => `expected a time from the start, such as 90s or 1h30m, but found "99999y"`
-  "at 5m"              => "expected an event, but the line ends"
-  "at 5m shout Ada"    => `expected send, set, link, oneway, cut or wait, but found "shout"`
-  "at 5m send Ada "    => "expected a message, but the line ends"
+  "house Di backup"     => `expected home, charge, link, oneway, cut or at, but found "house"`
+  "home"                => "expected a name, but the line ends"
+  "home Ada battery"    => "there's already a home called Ada"
+  "home Di solar"       => `expected backup, battery, unwilling or off, but found "solar"`
+  "home Di backup too"  => `expected the end of the line, but found "too"`
+  "link Ada"            => "expected a home's name, but the line ends"
+  "link Ada ada"        => "no home called ada comes before this line"
+  "link Ada Bo Ada"     => "a home can't have a link to itself"
+  "at 5 wait"           => `expected a time from the start, such as 90s or 1h30m, but found "5"`
+  "at -5m wait"         => `expected a time from the start, such as 90s or 1h30m, but found "-5m"`
+  "at 99999y wait"      => `expected a time from the start, such as 90s or 1h30m, but found "99999y"`
+  "at 5m"               => "expected an event, but the line ends"
+  "at 5m shout Ada"     => `expected send, set, charge, link, oneway, cut or wait, but found "shout"`
+  "at 5m send Ada "     => "expected a message, but the line ends"
+  "charge Di 1h"        => "no home called Di comes before this line"
+  "charge Ada"          => "expected a charge above zero, such as 8h or 1h30m, but the line ends"
+  "charge Ada 0s"       => `expected a charge above zero, such as 8h or 1h30m, but found "0s"`
+  "charge Ada 8"        => `expected a charge above zero, such as 8h or 1h30m, but found "8"`
+  "charge Ada 1h 30m"   => `expected the end of the line, but found "30m"`
+  "at 0s charge Bo -1h" => `expected a charge above zero, such as 8h or 1h30m, but found "-1h"`
 }
 
 test "a mistake is reported with its line's number" {

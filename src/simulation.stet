@@ -4,6 +4,8 @@ import ./network { Miss, Network, Repeat, Spread }
 import ./radio { Power }
 import ./repeaters { Id }
 import ./scenario { Action, LinkChange, Scenario }
+import ./supplies { Drop, Supplies }
+import ./supply { Level, LowMark }
 
 // The time between one greeting from a radio and its next.
 pub type Interval = Duration where it >= 1s, "has to be at least 1s"
@@ -27,6 +29,8 @@ pub data Delivery {
 
 pub type Happening =
   | power_set(home: Id, power: Power?)
+  | charge_set(home: Id, charge: Duration)
+  | dropped(home: Id, level: Level)
   | link_set(LinkChange)
   | appointed(home: Id, repeaters: List<Id>, before: List<Id>)
   | sent(sender: Id, text: Text, delivery: Delivery)
@@ -40,13 +44,13 @@ pub data History {
   greeting_bytes: i128 = 0,
 }
 
-pub fn run(plan: Scenario, interval: Interval) -> History {
+pub fn run(plan: Scenario, interval: Interval, low_at: LowMark) -> History {
   // The greetings are played up to each event's time before it happens.
   claim before Simulation.act(_, time, _) {
     last Simulation.greet_until(_, until) returned _ and until == time
   }
 
-  var simulation = Simulation.new(plan, interval)
+  var simulation = Simulation.new(plan, interval, low_at)
   for event in plan.events {
     simulation.greet_until(event.time)
     simulation.act(event.time, event.action)
@@ -58,6 +62,7 @@ pub fn run(plan: Scenario, interval: Interval) -> History {
 // The radios take turns to greet, in the order of their ids and spaced evenly over each interval.
 type Simulation {
   network: Network,
+  supplies: Supplies,
   interval: Interval,
   appointed: List<List<Id>>,  // each radio's repeaters, as it last announced them
   turns_taken: i128 = 0,
@@ -66,14 +71,20 @@ type Simulation {
   claim @turns_taken >= 0
 
 // The radios have been on for a while when the clock starts, so they already have their repeaters.
-fn Simulation.new(plan: Scenario, interval: Interval) -> Simulation {
+fn Simulation.new(plan: Scenario, interval: Interval, low_at: LowMark) -> Simulation {
   claim result.network.is_caught_up()
 
-  var net = Network.new(plan.homes.size)
-  for id, home in plan.homes { net.set_power(id, home.power) }
+  power = Supplies.new(plan.homes, low_at)
+  var net = power.network()
   for change in plan.links { net.links.set(change.from, change.to, change.link) }
-  appointed = net.catch_up(Set())
-  Simulation { network: net, interval, history: History { first_repeaters: appointed }, appointed }
+  appointed = net.catch_up(power.low_homes())
+  Simulation {
+    network: net,
+    supplies: power,
+    interval,
+    history: History { first_repeaters: appointed },
+    appointed,
+  }
 }
 
 fn Simulation.turns_per_round(self) -> i128 { @appointed.size }
@@ -115,6 +126,7 @@ fn Simulation.take_round(edit self, due: i128) {
   bytes_before = @history.greeting_bytes
   for _ in 0..@appointed.size { @take_turn() }
   if @network.knowledge() != knowledge_before or @history.entries.size != entries_before { return }
+  if @supplies.is_any_draining() { return }
 
   quiet_rounds = (due - @turns_taken) / @turns_per_round()
   @turns_taken += quiet_rounds * @turns_per_round()
@@ -129,44 +141,70 @@ fn Simulation.take_turn(edit self) {
   claim Network.greet.calls.size == 1
   claim before Network.greet(_, greeter, _) { greeter == old @turns_taken % (old @appointed).size }
 
-  // What it reports is the appointment of the radio whose turn it is, at that turn's time.
+  // Apart from batteries that have dropped by then, what it reports is the appointment of the radio
+  // whose turn it is, at that turn's time.
   claim (old @history.entries).size <= @history.entries.size
   claim every entry in @history.entries[(old @history.entries).size..] {
-    entry.time.micros() == @micros_at(old @turns_taken)
-      and entry.happening is :appointed(home, _, _)
-      and home == old @turns_taken % @appointed.size
+    match entry.happening {
+      :appointed(home, _, _) => entry.time.micros() == @micros_at(old @turns_taken)
+        and home == old @turns_taken % @appointed.size
+      :dropped(_, _) => entry.time.micros() <= @micros_at(old @turns_taken)
+      else => false
+    }
   }
 
   home = Id(@turns_taken % @turns_per_round())
   time = 1us * Int(@turns_taken * i128(@interval.micros()) / @turns_per_round())
   @turns_taken += 1
-  greeting = @network.greet(home) else return
-  @history.greeting_bytes += airtime.greeting_bytes(greeting)
+  @record(@supplies.listen_until(edit @network, time))
+  greeting = @network.greet(home, @supplies.is_low(home)) else return
+  bytes = airtime.greeting_bytes(greeting)
+  @history.greeting_bytes += bytes
 
   chosen = greeting.repeaters.sorted()
   if chosen != @appointed[home] {
     before = replace(edit @appointed[home], chosen)
     @history.entries.push(Entry { time, happening: :appointed(home, chosen, before) })
   }
+
+  @record(@supplies.transmit(edit @network, home, bytes))
 }
 
 fn Simulation.act(edit self, time: Duration, action: Action) {
+  @record(@supplies.listen_until(edit @network, time))
+  var drops = List<Drop>()
   happening: Happening = match action {
     :set_power(home, power) => {
-      @network.set_power(home, power)
+      drops = @supplies.set_power(edit @network, home, power)
       if power is none { @appointed[home].clear() }
       :power_set(home, power)
+    }
+    :set_charge(home, charge) => {
+      @supplies.set_charge(edit @network, home, charge)
+      :charge_set(home, charge)
     }
     :set_link(change) => {
       @network.links.set(change.from, change.to, change.link)
       :link_set(change)
     }
     :send(sender, text) if @network.power(sender) is none => :not_sent(sender, text)
-    :send(sender, text) => :sent(sender, text, @deliver(sender, text))
+    :send(sender, text) => {
+      delivery = @deliver(sender, text)
+      drops = @supplies.send(edit @network, sender, delivery.repeats, text)
+      :sent(sender, text, delivery)
+    }
     :wait => return
   }
 
   @history.entries.push(Entry { time, happening })
+  @record(drops)
+}
+
+fn Simulation.record(edit self, drops: [Drop]) {
+  for drop in drops {
+    if drop.level == :flat { @appointed[drop.home].clear() }
+    @history.entries.push(Entry { time: drop.time, happening: :dropped(drop.home, drop.level) })
+  }
 }
 
 fn Simulation.deliver(edit self, sender: Id, text: Str) -> Delivery {

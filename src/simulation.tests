@@ -11,7 +11,7 @@ const diamond = """
   link Di Bo Cy
   """
 
-fn run_diamond(events: Str) -> History { run(scenario.parse("{diamond}\n{events}"), 4m) }
+fn run_diamond(events: Str) -> History { run(scenario.parse("{diamond}\n{events}"), 4m, 1h) }
 
 test "the radios have their repeaters when the clock starts" {
   expect run_diamond("") == History { first_repeaters: [[1], [0], [0], [1]] }
@@ -56,7 +56,7 @@ test "a one-way link that reverses doesn't take the place of a repeater that wor
 
 // The homes that miss a message which `sender` sends at `time`.
 fn misses_in(file: Str, time: Str, sender: Str) -> List<(Id, Miss)> {
-  history = run(scenario.parse("{file}\nat {time} send {sender} hi"), 5m)
+  history = run(scenario.parse("{file}\nat {time} send {sender} hi"), 5m, 1h)
   :sent(_, _, delivery) = history.entries.last()?.happening else panic("the message comes last")
   delivery.misses
 }
@@ -109,18 +109,72 @@ test "greetings stay evenly spaced when the homes don't divide the interval" {
     at {hours}h set Bo unwilling
     at {hours}h5m wait
     """)
-  expect run(plan, 1m).entries[1..] == [
+  expect run(plan, 1m, 1h).entries[1..] == [
     Entry { time: hours * 1h + 25_714_285us, happening: :appointed(3, [2], [1]) },
     Entry { time: hours * 1h + 1m, happening: :appointed(0, [2], [1]) },
   ]
 }
 
-test "time can pass with no homes" { expect run(scenario.parse("at 1h wait"), 4m) == History {} }
+test "time can pass with no homes" {
+  expect run(scenario.parse("at 1h wait"), 4m, 1h) == History {}
+}
 
 test "a change after thousands of quiet years is noticed as usual" {
   history = run_diamond("at 30000y2m set Bo off\nat 30000y1h wait")
   expect history.entries[2]
     == Entry { time: 30000 * 365 * 24h + 16m, happening: :appointed(0, [2], [1]) }
+}
+
+// When each battery ran low or flat.
+fn drops_in(events: Str) -> List<(Duration, Id, Level)> {
+  run_diamond(events).entries.filter_map(entry => {
+    if entry.happening is :dropped(home, level) { (entry.time, Id(home), level) } else { none }
+  })
+}
+
+test "a battery that's flat just as its greeting is due doesn't greet" {
+  expect drops_in("charge Cy 2m\nat 3m wait") == [(2m, 2, :flat)]
+  expect run_diamond("charge Cy 2m\nat 3m wait").greeting_bytes == 2 * 18
+  expect run_diamond("charge Cy 2m1us\nat 3m wait").greeting_bytes == 3 * 18
+}
+
+test "a greeting says how its battery was as it began" {
+  entries = run_diamond("at 0s set Bo battery\ncharge Bo 1h1m1s\nat 9m wait").entries
+  expect entries[1..] == [
+    Entry { time: 1m, happening: :dropped(1, :low) },
+    Entry { time: 7m, happening: :appointed(3, [2], [1]) },
+    Entry { time: 8m, happening: :appointed(0, [2], [1]) },
+  ]
+}
+
+test "listening drops batteries in order of time, then of homes, until the last event" {
+  expect drops_in("charge Di 20s\ncharge Cy 1h20s\ncharge Ada 1h48s\nat 30s wait")
+    == [(20s, 2, :low), (20s, 3, :flat), (30s, 0, :low)]
+}
+
+test "a message is finished first, and then drops batteries in the order of the homes" {
+  events = "at 0s set Bo battery\ncharge Bo 1s\ncharge Di 2s\nat 0s send Di hi"
+  expect run_diamond(events).entries[1].happening is :sent(_, _, delivery) and delivery.misses == []
+  expect drops_in(events) == [(0s, 1, :flat), (0s, 3, :flat)]
+}
+
+test "a flat radio is off in every way, and starts from scratch with a new charge" {
+  flat = run_diamond("charge Cy 1m\nat 2m send Cy hi\nat 3m charge Cy 9h\nat 1h wait")
+  off = run_diamond("at 1m set Cy off\nat 2m send Cy hi\nat 3m set Cy battery\nat 1h wait")
+  expect flat.entries[1].happening == :not_sent(2, "hi")
+  expect flat.entries[3..] == off.entries[3..] and flat.greeting_bytes == off.greeting_bytes
+}
+
+test "a new charge for a radio that's on changes nothing that it knows, and needn't run low" {
+  expect run_diamond("at 1m charge Cy 30m\nat 20m wait").entries
+    == [Entry { time: 1m, happening: :charge_set(2, 30m) }]
+}
+
+// NOTES.md asks the owner about this.
+test "a home that only overhears a low repeater loses it when it's spared" {
+  street = "{diamond}\nhome Ed backup\noneway Bo Ed\nat 0s set Bo battery\ncharge Bo 80m"
+  expect misses_in(street, "10m", "Ada") == []
+  expect misses_in(street, "30m", "Ada") == [(4, :one_way)]
 }
 
 type DiamondHome = ada | bo | cy | di
@@ -152,5 +206,5 @@ test "skipping quiet rounds changes nothing" (steps: List<(u8, Step)>) {
     played.events.push(Event { time, action })
   }
 
-  expect run(plan, 4m) == run(played, 4m)
+  expect run(plan, 4m, 1h) == run(played, 4m, 1h)
 }
