@@ -112,28 +112,36 @@ fn Simulation.greet_until(edit self, time: Duration) {
   interval = i128(@interval.micros())
   due = (i128(time.micros()) * @turns_per_round() + interval - 1) / interval
   while due - @turns_taken > 2 * @turns_per_round() { @take_round(due) }
-  while @turns_taken < due { @take_turn() }
+  while @turns_taken < due { _ = @take_turn() }
 }
 
-// If a round teaches the radios nothing, every round until the next event will be the same. Those
-// are counted and not played, so that a quiet year takes no longer than a quiet hour.
+// If a round teaches the radios nothing, every round will be the same until the next event, or
+// until a battery drops. Those are counted and not played, so that a quiet year takes no longer
+// than a quiet hour.
 fn Simulation.take_round(edit self, due: i128) {
   proved require @turns_taken + @appointed.size <= due and @can_time(due - 1)
   claim old @turns_taken <= @turns_taken <= due and @has_schedule_of(old self)
 
   knowledge_before = @network.knowledge()
   entries_before = @history.entries.size
-  bytes_before = @history.greeting_bytes
-  for _ in 0..@appointed.size { @take_turn() }
-  if @network.knowledge() != knowledge_before or @history.entries.size != entries_before { return }
-  if @supplies.is_any_draining() { return }
+  var bytes = List.filled(@appointed.size, Size(0))
+  for _ in 0..@appointed.size {
+    home = @next_to_greet()
+    bytes[home] = @take_turn()
+  }
 
-  quiet_rounds = (due - @turns_taken) / @turns_per_round()
+  if @network.knowledge() != knowledge_before or @history.entries.size != entries_before { return }
+
+  rounds_left = Size((due - @turns_taken) / @turns_per_round())
+  quiet_rounds = i128(@supplies.skip_rounds(rounds_left, @interval, bytes))
   @turns_taken += quiet_rounds * @turns_per_round()
-  @history.greeting_bytes += quiet_rounds * (@history.greeting_bytes - bytes_before)
+  @history.greeting_bytes += quiet_rounds * bytes.sum()
 }
 
-fn Simulation.take_turn(edit self) {
+fn Simulation.next_to_greet(self) -> Id { Id(@turns_taken % @turns_per_round()) }
+
+// Returns how many bytes the radio transmitted.
+fn Simulation.take_turn(edit self) -> Size {
   proved require @can_time(@turns_taken)
   claim @turns_taken == old @turns_taken + 1 and @has_schedule_of(old self)
 
@@ -153,11 +161,11 @@ fn Simulation.take_turn(edit self) {
     }
   }
 
-  home = Id(@turns_taken % @turns_per_round())
+  home = @next_to_greet()
   time = 1us * Int(@turns_taken * i128(@interval.micros()) / @turns_per_round())
   @turns_taken += 1
   @record(@supplies.listen_until(edit @network, time))
-  greeting = @network.greet(home, @supplies.is_low(home)) else return
+  greeting = @network.greet(home, @supplies.is_low(home)) else return 0
   bytes = airtime.greeting_bytes(greeting)
   @history.greeting_bytes += bytes
 
@@ -168,6 +176,7 @@ fn Simulation.take_turn(edit self) {
   }
 
   @record(@supplies.transmit(edit @network, home, bytes))
+  bytes
 }
 
 fn Simulation.act(edit self, time: Duration, action: Action) {

@@ -177,12 +177,23 @@ test "a home that only overhears a low repeater loses it when it's spared" {
   expect misses_in(street, "30m", "Ada") == [(4, :one_way)]
 }
 
+// Each round takes 4m18s: 4m of listening, and then 18 bytes just as it ends.
+test "a battery drops at its exact time after thousands of quiet years" {
+  rounds = 3_000_000_000
+  charge = 2m + 18s + rounds * (4m + 18s)
+  last_greeting = 2m + rounds * 4m
+  (extra, flat_at) = each((-18s, 0s), (-17s, 0s), (0s, 0s), (1us, 1us), (-18s - 1us, -1us))
+  drops = drops_in("charge Cy {(charge + extra).micros()}us\nat 30000y wait")
+  expect drops.size == 2 and drops[1] == (last_greeting + flat_at, 2, :flat)
+}
+
 type DiamondHome = ada | bo | cy | di
 
 type Step =
   | set_power(DiamondHome, Power?)
   | set_link(DiamondHome, DiamondHome, Link)
   | send(DiamondHome)
+  | set_charge(DiamondHome, minutes: u8, seconds: u8)
 
 // A pause of under a round is never skipped, so frequent waits make the run play every greeting.
 test "skipping quiet rounds changes nothing" (steps: List<(u8, Step)>) {
@@ -195,6 +206,8 @@ test "skipping quiet rounds changes nothing" (steps: List<(u8, Step)>) {
       :set_link(from, to, link) =>
         :set_link(LinkChange { from: Id(Int(from)), to: Id(Int(to)), link })
       :send(home) => :send(Id(Int(home)), "hi")
+      :set_charge(home, length, seconds) =>
+        :set_charge(Id(Int(home)), Int(length) * 1m + (Int(seconds) + 1) * 1s)
     }
 
     for _ in 0..minutes {

@@ -46,10 +46,6 @@ pub fn Supplies.low_homes(self) -> Set<Id> {
   low
 }
 
-pub fn Supplies.is_any_draining(self) -> Bool {
-  @by_home.any(supply => supply.draining_at(@now) is not none)
-}
-
 // A radio that's set to run on a flat battery goes flat again.
 pub fn Supplies.set_power(edit self, edit net: Network, home: Id, setting: Power?) -> List<Drop> {
   @put(edit net, home, Supply { setting, charge: @by_home[home].charge_at(@now), as_of: @now })
@@ -107,6 +103,24 @@ pub fn Supplies.send(
   drops
 }
 
+// Moves the clock on by up to `limit` rounds, in each of which every home transmits its `bytes`. It
+// stops before any round that would drop a battery, and returns how many it took.
+pub fn Supplies.skip_rounds(edit self, limit: Size, interval: Duration, bytes: [Size]) -> Int {
+  var rounds = limit
+  for home, supply in @by_home {
+    left = supply.draining_at(@now) else continue
+    rounds = min(rounds, (drain_to_drop(left, @low_at) - 1us) / (interval + cost_of(bytes[home])))
+  }
+
+  @now += rounds * interval
+  for home, edit supply in @by_home {
+    supply = supply.after_transmitting(rounds * bytes[home], @now)
+  }
+
+  @calm_until = @now
+  rounds
+}
+
 fn Supplies.put(edit self, edit net: Network, home: Id, supply: Supply) {
   @by_home[home] = supply
   @calm_until = min(@calm_until, next_drop(supply, @now, @low_at))
@@ -116,5 +130,9 @@ fn Supplies.put(edit self, edit net: Network, home: Id, supply: Supply) {
 // When listening would next take the battery low or flat, or the end of time if it never would.
 fn next_drop(supply: Supply, now: Duration, low_at: LowMark) -> Duration {
   left = supply.draining_at(now) else return end_of_time
-  now + if left > low_at { left - low_at } else { left }
+  now + drain_to_drop(left, low_at)
+}
+
+fn drain_to_drop(left: Duration, low_at: LowMark) -> Duration {
+  if left > low_at { left - low_at } else { left }
 }
