@@ -7,6 +7,7 @@ import ./radio { Power }
 import ./repeaters { Id }
 import ./scenario { Home, LinkChange }
 import ./simulation { Delivery, Entry, History, Tally }
+import ./supply { Charge }
 
 pub fn write(homes: [Home], history: History) -> Text {
   if homes.is_empty() { return "There are no homes.\n" }
@@ -18,6 +19,7 @@ pub fn write(homes: [Home], history: History) -> Text {
     sections.push(history.entries.map(entry => entry_text(entry, names)).join(""))
   }
 
+  if not history.batteries.is_empty() { sections.push(batteries(history, names)) }
   sections.push(totals(history))
   sections.join("\n")
 }
@@ -107,6 +109,34 @@ fn tally_text(tally: Tally) -> Text {
 }
 
 fn airtime_text(bytes: i128) -> Text { "{airtime.seconds(bytes).to_fixed(1)}s" }
+
+fn batteries(history: History, names: Names) -> Text {
+  var repeats = List.filled(names.by_id.size, 0)
+  for entry in history.entries {
+    if entry.happening is :sent(_, _, delivery) {
+      for repeat in delivery.repeats { repeats[repeat.repeater] += 1 }
+    }
+  }
+
+  var rows: List<List<Text>> = [["Battery", "Repeats", "At the end", "With flooding"]]
+  for battery in history.batteries {
+    rows.push([
+      names.of(battery.home),
+      "{repeats[battery.home]}",
+      charge_text(battery.at_end),
+      charge_text(battery.with_flooding),
+    ])
+  }
+
+  unicode.format_table(rows, [])
+}
+
+fn charge_text(charge: Charge) -> Text {
+  match charge {
+    :left(left) => "{clock_text(left)} left"
+    :flat_at(time) => "flat at {clock_text(time)}"
+  }
+}
 
 // Flooding needs no greetings, so their airtime counts against the repeaters.
 fn totals(history: History) -> Text {

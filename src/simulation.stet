@@ -1,11 +1,12 @@
 // Plays a scenario on the network, and records what happens.
 import ./airtime
+import ./flooding
 import ./network { Miss, Network, Repeat, Spread }
 import ./radio { Power }
 import ./repeaters { Id }
 import ./scenario { Action, LinkChange, Scenario }
 import ./supplies { Drop, Supplies }
-import ./supply { Level, LowMark }
+import ./supply { Charge, Level, LowMark }
 
 // The time between one greeting from a radio and its next.
 pub type Interval = Duration where it >= 1s, "has to be at least 1s"
@@ -38,10 +39,14 @@ pub type Happening =
 
 pub data Entry { time: Duration, happening: Happening }
 
+// How a home's battery ended up, and how it would have with flooding.
+pub data Battery { home: Id, at_end: Charge, with_flooding: Charge }
+
 pub data History {
   first_repeaters: List<List<Id>> = [],
   entries: List<Entry> = [],
   greeting_bytes: i128 = 0,
+  batteries: List<Battery> = [],
 }
 
 pub fn run(plan: Scenario, interval: Interval, low_at: LowMark) -> History {
@@ -56,7 +61,20 @@ pub fn run(plan: Scenario, interval: Interval, low_at: LowMark) -> History {
     simulation.act(event.time, event.action)
   }
 
+  simulation.history.batteries = batteries(plan, low_at, simulation.supplies)
   take simulation.history
+}
+
+// Flooding is only played if there's a battery to compare.
+fn batteries(plan: Scenario, low_at: LowMark, real: Supplies) -> List<Battery> {
+  charged = real.charged_homes()
+  if charged.is_empty() { return [] }
+  flooded = flooding.run(plan, low_at)
+  charged.map(((home, at_end)) => Battery {
+    home,
+    at_end,
+    with_flooding: flooded.charge(home) else panic("both runs give out the same charges"),
+  })
 }
 
 // The radios take turns to greet, in the order of their ids and spaced evenly over each interval.

@@ -35,6 +35,18 @@ pub fn Supplies.network(self) -> Network {
   net
 }
 
+// Returns none for a home that has never been given a charge.
+pub fn Supplies.charge(self, home: Id) -> Charge? { @by_home[home].charge_at(@now) }
+
+pub fn Supplies.charged_homes(self) -> List<(Id, Charge)> {
+  var charged = List<(Id, Charge)>()
+  for home in 0..@by_home.size {
+    if @charge(home) is some(charge) { charged.push((home, charge)) }
+  }
+
+  charged
+}
+
 pub fn Supplies.is_low(self, home: Id) -> Bool { @by_home[home].is_low_at(@now, @low_at) }
 
 pub fn Supplies.low_homes(self) -> Set<Id> {

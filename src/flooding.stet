@@ -1,0 +1,24 @@
+// Plays a scenario with flooding and no greetings, to see how long the batteries would last.
+import ./scenario { Scenario }
+import ./supplies { Supplies }
+import ./supply { LowMark }
+
+// Returns the supplies as the last event leaves them.
+pub fn run(plan: Scenario, low_at: LowMark) -> Supplies {
+  var power = Supplies.new(plan.homes, low_at), net = power.network()
+  for change in plan.links { net.links.set(change.from, change.to, change.link) }
+  for event in plan.events {
+    _ = power.listen_until(edit net, event.time)
+    match event.action {
+      :set_power(home, setting) => { _ = power.set_power(edit net, home, setting) }
+      :set_charge(home, charge) => power.set_charge(edit net, home, charge)
+      :set_link(change) => net.links.set(change.from, change.to, change.link)
+      :send(sender, text) => if net.power(sender) is not none {
+        _ = power.send(edit net, sender, net.flood(sender).repeats, text)
+      }
+      :wait => {}
+    }
+  }
+
+  power
+}
