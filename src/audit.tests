@@ -3,6 +3,7 @@
 // and none from the code.
 import ./beliefs { Beliefs }
 import ./drawn { Town, names }
+import ./meters { Meters }
 import ./model { World }
 import ./repeaters { Id }
 import ./scenario { Event }
@@ -12,8 +13,10 @@ pub fn check(town: Town, report: Str) {
   for event in town.plan.events {
     audit.check_appointments_until(event.time)
     audit.check_event(event)
+    audit.check_notices()
   }
 
+  audit.check_batteries(meters.after_flooding(town.plan, town.low_at))
   audit.check_totals()
   expect audit.lines == []
 }
@@ -22,10 +25,13 @@ type Audit {
   lines: List<Text>,  // those that haven't been checked, with single spaces between their words
   interval: Duration,
   world: World,
+  batteries: Meters,
   beliefs: Beliefs = Beliefs {},
   appointed: List<List<Id>> = [],
   turn: Int = 0,
-  caught_up_at: Duration = 0s,
+  caught_up_at: Duration = 0s,  // with the links, and which radios are on and willing
+  chosen_by: Duration = 0s,     // when they have caught up with which batteries are low, too
+  repeat_counts: Map<Id, Int> = Map(),
   greeting_bytes: Int = 0,
   by_repeaters: Cost = Cost {},
   by_flooding: Cost = Cost {},
@@ -52,13 +58,15 @@ fn Audit.expect_line(edit self, expected: Str) { expect @lines.remove(0) == expe
 // Reads and checks the repeaters that the radios have when the clock starts.
 fn Audit.start(town: Town, report: Str) -> Audit {
   var world = World.new(town.plan.homes.size)
-  for id, home in town.plan.homes { world.powers[id] = home.power }
+  batteries = Meters.new(town.plan, town.low_at)
+  batteries.show(edit world)
   for change in town.plan.links { world.set_link(change.from, change.to, change.link) }
 
   var audit = Audit {
     lines: report.lines().map(line => line.words().list().join(" ")).filter(line => line != ""),
     interval: town.interval,
     world,
+    batteries,
   }
 
   audit.expect_line("Home Power Repeaters at the start")
@@ -80,6 +88,8 @@ fn Audit.check_appointments_until(edit self, end: Duration) {
   loop {
     home = Id(@turn % @appointed.size)
     time = @interval * @turn / @appointed.size
+    @batteries.listen_until(min(time, end))
+    @check_notices()
     if time >= end { break }
 
     start = "{stamp(time)} {names[home]} appoints "
@@ -87,12 +97,15 @@ fn Audit.check_appointments_until(edit self, end: Duration) {
       line = @line_after(start)
       chosen = ids_in(line.cut_text(" (was ").0)
       expect line == "{name_list(chosen.sorted())} (was {name_list(@appointed[home])})"
-      expect chosen != @appointed[home] and time < @caught_up_at
+      expect chosen != @appointed[home] and time < max(@caught_up_at, @chosen_by)
       @appointed[home] = chosen
     }
 
     if @world.is_on(home) {
-      @greeting_bytes += 12 + 3 * @beliefs.greet(@world, @turn, home, @appointed[home])
+      bytes = 12 + 3 * @beliefs.greet(@world, @turn, home, @appointed[home])
+      @greeting_bytes += bytes
+      @batteries.transmit([home], bytes)
+      @check_notices()
     } else {
       expect @appointed[home] == []
     }
@@ -100,7 +113,27 @@ fn Audit.check_appointments_until(edit self, end: Duration) {
     @turn += 1
   }
 
-  if end >= @caught_up_at { @expect_right_repeaters() }
+  if end >= max(@caught_up_at, @chosen_by) { @expect_right_repeaters() }
+}
+
+// Expects a line for each battery that has run low or flat. Running low gives the radios no time to
+// catch up before messages have to get through (rule 11).
+fn Audit.check_notices(edit self) {
+  for notice in replace(edit @batteries.notices, []) {
+    @expect_line("{stamp(notice.time)} {names[notice.home]} {notice.words}")
+    @chosen_by = notice.time + 6 * @interval
+    if notice.words == "goes flat" {
+      @switch_off(notice.home)
+      @caught_up_at = notice.time + 6 * @interval
+    }
+  }
+
+  @batteries.show(edit @world)
+}
+
+fn Audit.switch_off(edit self, home: Id) {
+  @appointed[home] = []
+  @beliefs.forget_all(home)
 }
 
 fn Audit.check_event(edit self, event: Event) {
@@ -108,15 +141,16 @@ fn Audit.check_event(edit self, event: Event) {
   match event.action {
     :set_power(home, power) => {
       _ = @line_after("{at} {names[home]} ")
-      @world.powers[home] = power
-      if power is none {
-        @appointed[home] = []
-        @beliefs.forget_all(home)
-      }
-
+      @batteries.set(home, power)
+      if power is none { @switch_off(home) }
       @caught_up_at = event.time + 6 * @interval
     }
-    :set_charge(_, _) => panic("no charges are drawn")
+    :set_charge(home, charge) => {
+      @expect_line("{at} {names[home]} gets a charge of {stamp(charge)}")
+      @batteries.left[home] = charge
+      @chosen_by = event.time + 6 * @interval
+      if not @world.is_on(home) { @caught_up_at = @chosen_by }
+    }
     :set_link(change) => {
       _ = @line_after("{at} ")
       @world.set_link(change.from, change.to, change.link)
@@ -156,6 +190,8 @@ fn Audit.check_delivery(edit self, sender: Id, text: Str, is_caught_up: Bool) {
   @expect_line("{cost_text(cost)}; flooding: {cost_text(flooding)}")
   @by_repeaters.add(cost)
   @by_flooding.add(flooding)
+  for home in repeated { @repeat_counts.increment(home) }
+  @batteries.transmit(repeated + [sender], 12 + text.bytes.size)
 }
 
 // Returns the radios that repeated, having checked rule 5.
@@ -190,6 +226,20 @@ fn Audit.cost(self, reached: Int, repeated: [Id], text: Str) -> Cost {
     on_battery: repeated.count(home => @world.powers[home] == :battery),
     bytes: (repeated.size + 1) * (12 + text.bytes.size),
   }
+}
+
+fn Audit.check_batteries(edit self, flooded: Meters) {
+  charged = @world.homes().filter(home => @batteries.left[home] is not none)
+  if not charged.is_empty() { @expect_line("Battery Repeats At the end With flooding") }
+  for home in charged {
+    ends = "{end_text(@batteries, home)} {end_text(flooded, home)}"
+    @expect_line("{names[home]} {@repeat_counts.get(home) else 0} {ends}")
+  }
+}
+
+fn end_text(batteries: Meters, home: Id) -> Text {
+  left = batteries.left[home] else panic("the home was given a charge")
+  if left == 0s { "flat at {stamp(batteries.ran_out_at[home])}" } else { "{stamp(left)} left" }
 }
 
 fn Audit.check_totals(edit self) {

@@ -8,6 +8,7 @@ import ./repeaters { Id }
 pub data Said {
   turn: Int,
   power: Power?,
+  is_low: Bool,
   hears: List<Id>,
   heard_by: List<Id>,  // those of `hears` that said they hear the sender
   two_way: List<Id>,
@@ -29,6 +30,7 @@ pub fn Beliefs.new(world: World, appointed: [List<Id>]) -> Beliefs {
     beliefs.broadcast(world, home, Said {
       turn: home - appointed.size,
       power: world.powers[home],
+      is_low: world.low.has(home),
       hears: world.homes().filter(other => world.hears(home, other)),
       heard_by: world.homes().filter(other => world.is_two_way(home, other)),
       two_way: world.homes().filter(other => world.is_two_way(home, other)),
@@ -64,12 +66,14 @@ pub fn Beliefs.greet(edit self, world: World, turn: Int, home: Id, chosen: [Id])
     chosen,
     world.homes(),
     backups,
+    @heard[home].keys().filter(other => @heard[home][other].is_low),
     repeaters => @covered(world, home, repeaters),
   )
 
   said = Said {
     turn,
     power: world.powers[home],
+    is_low: world.low.has(home),
     hears: @heard[home].keys(),
     heard_by: @heard[home].keys().filter(other => @heard[home][other].hears.has(home)),
     two_way: world.homes().filter(other => @is_two_way(home, other)),

@@ -3,9 +3,10 @@ import random
 import ./links { Link }
 import ./model
 import ./scenario { Action, Event, Home, LinkChange, Scenario }
+import ./supply { Lifetime }
 
-// `file` and `options` are how the command is told of `plan` and `interval`.
-pub data Town { plan: Scenario, interval: Duration, file: Text, options: Text }
+// `file` and `options` are how the command is told of the rest.
+pub data Town { plan: Scenario, interval: Duration, low_at: Duration, file: Text, options: Text }
 
 // These aren't in alphabetical order, so that sorting by name would be noticed.
 pub const names: List<Text> = ["Di", "Ada", "Zoë", "Bo", "Ivo", "Cy", "Eve", "Hana", "Gus", "Finn"]
@@ -18,7 +19,7 @@ const intervals: List<(Text, Duration)> = [
   ("--greet-every 2h", 2h),
 ]
 
-pub fn town(seed: u32) -> Town {
+pub fn town(seed: u32, has_charges: Bool) -> Town {
   var rng = random.new(seed), plan = Scenario {}
   (options, interval) = intervals[rng.below(intervals.size)]
   home_count = 1 + max(rng.below(names.size), rng.below(names.size))
@@ -38,7 +39,44 @@ pub fn town(seed: u32) -> Town {
     }
   }
 
-  Town { file: file_text(plan, edit rng), plan, interval, options }
+  var low_at = 1h, low_option = ""
+  if has_charges {
+    if rng.below(4) > 0 {
+      low_at = 1s * (1 + rng.below(10 * round_drain(interval).seconds()))
+      low_option = " --low-at {low_at.seconds()}s"
+    }
+
+    add_charges(edit plan, interval, low_at, edit rng)
+  }
+
+  Town { file: file_text(plan, edit rng), plan, interval, low_at, options: options + low_option }
+}
+
+// About what a round takes from a battery.
+fn round_drain(interval: Duration) -> Duration { interval + 20s }
+
+fn add_charges(edit plan: Scenario, interval: Duration, low_at: Duration, edit rng: random.Rng) {
+  for edit home in plan.homes {
+    if rng.below(3) > 0 { home.charge = draw_charge(interval, low_at, edit rng) }
+  }
+
+  for at in reverse 0..plan.events.size {
+    if rng.below(5) > 0 { continue }
+    action: Action =
+      :set_charge(rng.below(plan.homes.size), draw_charge(interval, low_at, edit rng))
+    plan.events.insert(at + rng.below(2), Event { time: plan.events[at].time, action })
+  }
+}
+
+// Whole intervals and seconds make batteries drop together, and just as greetings are due.
+fn draw_charge(interval: Duration, low_at: Duration, edit rng: random.Rng) -> Lifetime {
+  length = match rng.below(4) {
+    0 => interval * rng.below(3)
+    1 => 1s * rng.below(60)
+    else => 1us * rng.below(40 * round_drain(interval).micros())
+  }
+
+  if length == 0s or rng.below(2) == 0 { low_at + length } else { length }
 }
 
 fn draw_link_change(home_count: Int, edit rng: random.Rng) -> LinkChange? {
@@ -85,8 +123,12 @@ fn file_text(plan: Scenario, edit rng: random.Rng) -> Text {
   var moments = plan.events.group_by(event => event.time).values()
   rng.shuffle(edit moments)
   homes = plan.homes.map(home => "home {home.name} {home.power?.name else "off"}")
+  charges = plan.homes.filter_map(home => {
+    home.charge.map(charge => "charge {home.name} {charge.micros()}us")
+  })
+
   events = moments.join([]).map(event => "at {event.time.micros()}us {action_text(event.action)}")
-  (homes + plan.links.map(link_text) + events).join("\n")
+  (homes + charges + plan.links.map(link_text) + events).join("\n")
 }
 
 fn action_text(action: Action) -> Text {

@@ -503,7 +503,16 @@ test "the example prints what README.md shows" with scenarios {
 }
 
 test "the report on a drawn file keeps every rule" (seed: u32) with scenarios {
-  town = drawn.town(seed)
+  town = drawn.town(seed, has_charges: false)
+  with_tool(() => {
+    outcome = run_command(town.options, input: town.file)
+    expect outcome.exit_code == 0 and outcome.stderr == ""
+    audit.check(town, outcome.stdout)
+  })
+}
+
+test "the report on a drawn file with charges keeps every rule" (seed: u32) with scenarios {
+  town = drawn.town(seed, has_charges: true)
   with_tool(() => {
     outcome = run_command(town.options, input: town.file)
     expect outcome.exit_code == 0 and outcome.stderr == ""

@@ -8,7 +8,7 @@ import ./repeaters { Id }
 
 pub const home_count = 12
 
-pub type World { pub powers: List<Power?>, carries: Set<(Id, Id)> }
+pub type World { pub powers: List<Power?>, pub low: List<Id> = [], carries: Set<(Id, Id)> }
 
 pub fn World.new(size: Size = home_count) -> World {
   World { powers: List.filled_by(size, _ => none), carries: Set() }
@@ -112,22 +112,26 @@ pub fn World.joined_through(self, relays: [Id], sender: Id, is_hop: fn(Id, Id) -
   joined
 }
 
-// Checks rules 1 to 4, and that the earlier home wins a tie. `covered` gives the homes that some
-// repeaters would cover, in order.
+// Checks rules 1 to 4 and 10, and that the earlier home wins a tie. `covered` gives the homes that
+// some repeaters would cover, in order.
 pub fn expect_right_choice(
   chosen: [Id],
   homes: [Id],
   backups: [Id],
+  low: [Id],
   covered: fn([Id]) -> List<Id>,
 ) {
   expect covered(chosen) == covered(homes)
+  not_low = homes.filter(home => not low.has(home))
   for repeater in chosen {
     others = chosen.filter(other => other != repeater)
     expect covered(others) != covered(chosen)
     expect backups.has(repeater) or covered(others + backups) != covered(chosen)
+    expect not low.has(repeater) or covered(others + not_low) != covered(chosen)
     expect not homes.any(earlier => {
       earlier < repeater
         and backups.has(earlier) == backups.has(repeater)
+        and low.has(earlier) == low.has(repeater)
         and covered([earlier]) == covered([repeater])
     })
   }
@@ -135,5 +139,5 @@ pub fn expect_right_choice(
 
 pub fn World.expect_right_repeaters(self, home: Id, chosen: [Id]) {
   backups = @homes().filter(other => @powers[other] == :backup)
-  expect_right_choice(chosen, @homes(), backups, repeaters => @covered(home, repeaters))
+  expect_right_choice(chosen, @homes(), backups, @low, repeaters => @covered(home, repeaters))
 }
