@@ -60,12 +60,17 @@ fn shortlist(candidates: [Candidate]) -> Set<Id> {
   backups = candidates.filter(candidate => candidate.source == :backup)
   batteries = candidates.filter(candidate => candidate.source == :battery)
   low = candidates.filter(candidate => candidate.source == :low_battery)
-  within_backup = homes_reached(backups)
-  within_battery = homes_reached(batteries).difference(within_backup)
-  var needed =
-    greedy_cover(low, homes_reached(low).difference(within_backup).difference(within_battery))
-  needed.append(greedy_cover(batteries, within_battery.difference(homes_reached(needed))))
-  needed.append(greedy_cover(backups, within_backup.difference(homes_reached(needed))))
+  var for_backups = homes_reached(backups), for_batteries = homes_reached(batteries)
+  for_batteries.remove_all(for_backups)
+  var needed = List<Candidate>()
+  if not low.is_empty() {
+    needed = greedy_cover(low, homes_reached(low).difference(for_backups.union(for_batteries)))
+    for_batteries.remove_all(homes_reached(needed))
+  }
+
+  needed.append(greedy_cover(batteries, for_batteries))
+  for_backups.remove_all(homes_reached(needed))
+  needed.append(greedy_cover(backups, for_backups))
   Set.of(needed.map(candidate => candidate.id))
 }
 
