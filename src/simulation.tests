@@ -177,14 +177,18 @@ test "a home that only overhears a low repeater loses it when it's spared" {
   expect misses_in(street, "30m", "Ada") == [(4, :one_way)]
 }
 
-// Each round takes 4m18s: 4m of listening, and then 18 bytes just as it ends.
+// Each round takes 4m18s: 4m of listening, and 18 bytes for Cy's greeting.
 test "a battery drops at its exact time after thousands of quiet years" {
   rounds = 3_000_000_000
-  charge = 2m + 18s + rounds * (4m + 18s)
   last_greeting = 2m + rounds * 4m
-  (extra, flat_at) = each((-18s, 0s), (-17s, 0s), (0s, 0s), (1us, 1us), (-18s - 1us, -1us))
-  drops = drops_in("charge Cy {(charge + extra).micros()}us\nat 30000y wait")
-  expect drops.size == 2 and drops[1] == (last_greeting + flat_at, 2, :flat)
+
+  // What's left as that greeting is due. The longer ones run out just as another radio's turn
+  // comes.
+  left = each(-1us, 0s, 1s, 18s, 18s + 1us, 18s + 1m, 18s + 2m, 18s + 3m, 18s + 4m)
+  charge = 2m + rounds * (4m + 18s) + left
+  drops = drops_in("charge Cy {charge.micros()}us\nat 30000y wait")
+  flat_at = last_greeting + if left < 0s { left } else { max(left - 18s, 0s) }
+  expect drops.size == 2 and drops[1] == (flat_at, 2, :flat)
 }
 
 type DiamondHome = ada | bo | cy | di
