@@ -41,6 +41,7 @@ pub fn Network.new(home_count: Size) -> Network {
 // A power of none switches the radio off, and it forgets all that it knew.
 pub fn Network.set_power(edit self, home: Id, power: Power?) {
   claim @power(home) == power
+  claim if (old self).power(home) == power { identical(self, old self) }
 
   // A radio that stays on keeps what it knows, and one that has just come on knows nobody.
   claim if @radios[home] is some(now) {

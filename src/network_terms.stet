@@ -1,6 +1,8 @@
 // The terms that the network's claims are written in.
 part of network
 
+pub spec fn Network.home_count(self) -> Int { @radios.size }
+
 spec fn Network.is_on(self, home: Id) -> Bool { home < @radios.size and @radios[home] is not none }
 
 spec fn Network.is_willing(self, home: Id) -> Bool {

@@ -88,6 +88,9 @@ type Simulation {
 }
   claim @turns_taken >= 0
 
+  // A flat radio is off, so it neither transmits nor hears.
+  claim @supplies.runs(@network)
+
 // The radios have been on for a while when the clock starts, so they already have their repeaters.
 fn Simulation.new(plan: Scenario, interval: Interval, low_at: LowMark) -> Simulation {
   claim result.network.is_caught_up()
@@ -138,12 +141,19 @@ fn Simulation.greet_until(edit self, time: Duration) {
 // than a quiet hour.
 fn Simulation.take_round(edit self, due: i128) {
   proved require @turns_taken + @appointed.size <= due and @can_time(due - 1)
+  require not @appointed.is_empty()
   claim old @turns_taken <= @turns_taken <= due and @has_schedule_of(old self)
+
+  // The batteries have listened through the rounds that were skipped, too.
+  claim @supplies.time() == @micros_at(@turns_taken - 1)
 
   knowledge_before = @network.knowledge()
   entries_before = @history.entries.size
   var bytes = List.filled(@appointed.size, Size(0))
-  for _ in 0..@appointed.size {
+  for turn in 0..@appointed.size {
+    invariant @turns_taken == old @turns_taken + turn and @has_schedule_of(old self)
+    invariant turn == 0 or @supplies.time() == @micros_at(@turns_taken - 1)
+
     home = @next_to_greet()
     bytes[home] = @take_turn()
   }
@@ -151,9 +161,17 @@ fn Simulation.take_round(edit self, due: i128) {
   if @network.knowledge() != knowledge_before or @history.entries.size != entries_before { return }
 
   rounds_left = Size((due - @turns_taken) / @turns_per_round())
+  proof rounds_take_intervals(self, @turns_taken - 1, rounds_left)
   quiet_rounds = i128(@supplies.skip_rounds(rounds_left, @interval, bytes))
+  proof rounds_take_intervals(self, @turns_taken - 1, quiet_rounds)
   @turns_taken += quiet_rounds * @turns_per_round()
   @history.greeting_bytes += quiet_rounds * bytes.sum()
+}
+
+proof fn rounds_take_intervals(simulation: Simulation, turn: Int, rounds: Int) {
+  require turn >= 0 and rounds >= 0 and not simulation.appointed.is_empty()
+  claim simulation.micros_at(turn + rounds * simulation.appointed.size)
+    == simulation.micros_at(turn) + rounds * simulation.interval.micros()
 }
 
 fn Simulation.next_to_greet(self) -> Id { Id(@turns_taken % @turns_per_round()) }
@@ -166,6 +184,24 @@ fn Simulation.take_turn(edit self) -> Size {
   // The radio whose turn it is greets, and no other.
   claim Network.greet.calls.size == 1
   claim before Network.greet(_, greeter, _) { greeter == old @turns_taken % (old @appointed).size }
+  claim before Network.greet(_, greeter, is_low) {
+    last Supplies.is_low(_, asked) returned answer and asked == greeter and answer == is_low
+  }
+
+  // Every battery pays for listening until the turn, and the greeter's pays for its greeting too.
+  claim @supplies.time() == @micros_at(old @turns_taken)
+  claim any Network.greet(_, _, _) returned sent {
+    result == match sent {
+      some(greeting) => airtime.greeting_bytes(greeting)
+      none => 0
+    }
+  }
+
+  claim every home in 0..@supplies.home_count() {
+    bytes = if home == old @turns_taken % @appointed.size { result } else { 0 }
+    listening = @supplies.time() - (old @supplies).time()
+    @supplies.has_spent(old @supplies, home, listening + supplies.drain_of(bytes))
+  }
 
   // Apart from batteries that have dropped by then, what it reports is the appointment of the radio
   // whose turn it is, at that turn's time.
@@ -198,6 +234,25 @@ fn Simulation.take_turn(edit self) -> Size {
 }
 
 fn Simulation.act(edit self, time: Duration, action: Action) {
+  // Every battery pays for listening until the event, and then for its part in any message.
+  spec listening = time.micros() - (old @supplies).time()
+  claim @supplies.time() == time.micros()
+  claim if Simulation.deliver never called {
+    every home in 0..@supplies.home_count() {
+      match action {
+        :set_charge(charged, charge) if charged == home => @supplies.charge(home) == :left(charge)
+        else => @supplies.has_lost(old @supplies, home, listening)
+      }
+    }
+  }
+
+  claim every Simulation.deliver(_, sender, text) returned delivery {
+    every home in 0..@supplies.home_count() {
+      share = supplies.share_of(home, sender, delivery.repeats, text)
+      @supplies.has_spent(old @supplies, home, listening + share)
+    }
+  }
+
   @record(@supplies.listen_until(edit @network, time))
   var drops = List<Drop>()
   happening: Happening = match action {
@@ -228,10 +283,17 @@ fn Simulation.act(edit self, time: Duration, action: Action) {
 }
 
 fn Simulation.record(edit self, drops: [Drop]) {
+  claim @history.entries == old @history.entries + drops.map(entry_for)
+  claim @has_schedule_of(old self)
+
   for drop in drops {
     if drop.level == :flat { @appointed[drop.home].clear() }
-    @history.entries.push(Entry { time: drop.time, happening: :dropped(drop.home, drop.level) })
+    @history.entries.push(entry_for(drop))
   }
+}
+
+fn entry_for(drop: Drop) -> Entry {
+  Entry { time: drop.time, happening: :dropped(drop.home, drop.level) }
 }
 
 fn Simulation.deliver(edit self, sender: Id, text: Str) -> Delivery {

@@ -11,6 +11,13 @@ const drain_per_byte = 1s
 
 pub type Charge = left(Lifetime) | flat_at(Duration)
 
+pub spec fn Charge.micros(self) -> Int {
+  match self {
+    :left(left) => left.micros()
+    :flat_at(_) => 0
+  }
+}
+
 pub type Level = low | flat
 
 // Listening is worked out from the time whenever it's asked about, so that no battery has to be
