@@ -76,6 +76,13 @@ pub fn Network.greet(edit self, home: Id, is_low: Bool = false) -> Frozen<Greeti
     none => identical(self, old self)
   }
 
+  // Once the radios have settled, they're caught up after every turn, whichever of them are low.
+  claim if (old self).is_settled(home) {
+    @is_settled((home + 1) % @radios.size) and @is_caught_up()
+  } by {
+    settled_radios_stay_so(old self, self, home, result)
+  }
+
   edit sender = @radios[home] else return none
   greeting = Frozen.of(sender.greet(is_low))
   spec greeted = self
@@ -101,6 +108,7 @@ pub fn Network.greet(edit self, home: Id, is_low: Bool = false) -> Frozen<Greeti
 // each one's repeaters. `low` has the radios that are on a low battery.
 pub fn Network.catch_up(edit self, low: Set<Id>) -> List<List<Id>> {
   claim @is_caught_up() and @has_same_setup(old self)
+  claim @radios.is_empty() or @is_settled(0)
   claim Network.greet.calls.size == 6 * @radios.size
   claim before Network.greet(_, home, is_low) { is_low == low.has(home) }
 
@@ -146,6 +154,9 @@ pub fn Network.send(edit self, sender: Id) -> Spread {
   require @power(sender) is not none
   claim (old self).is_possible(sender, result)
   claim @is_same_but_for_messages(old self)
+  claim every next: Int {
+    if (old self).is_settled(next) { @is_settled(next) }
+  }
 
   // Once the radios have caught up, it reaches everyone on a two-way path through willing radios.
   claim if (old self).is_caught_up() {
@@ -186,6 +197,12 @@ pub fn Network.send(edit self, sender: Id) -> Spread {
   }
 
   proof joined_homes_hear(old self, queue)
+  prove every next: Int {
+    if (old self).is_settled(next) { @is_settled(next) }
+  } by {
+    messages_keep_progress(old self, self, turns_had(@radios.size, 6, next))
+  }
+
   outcome
 }
 

@@ -70,6 +70,11 @@ spec fn Network.has_progress(self, turns: [Int]) -> Bool {
     }
 }
 
+// Says that the radios have had their six rounds, and that it's the turn of `next`.
+pub spec fn Network.is_settled(self, next: Int) -> Bool {
+  0 <= next < @radios.size and @has_progress(turns_had(@radios.size, 6, next))
+}
+
 // The radios may greet in any order, so long as none gets more than a turn ahead.
 proof fn greeting_makes_progress(
   before: Network,
@@ -127,4 +132,44 @@ proof fn six_turns_are_enough(network: Network, turns: [Int]) {
   claim network.is_caught_up()
 
   prove every a: Id, b: Id { network.trusts(a, b) == network.is_two_way(a, b) }
+}
+
+// This holds whichever greetings say that they're low, and so however the choices change.
+proof fn settled_radios_stay_so(
+  before: Network,
+  after: Network,
+  home: Id,
+  greeting: Frozen<Greeting>?,
+) {
+  require match greeting {
+    some(said) => after.is_after_greeting(before, home, said)
+    none => identical(after, before) and not before.is_on(home)
+  }
+
+  claim if before.is_settled(home) {
+    after.is_settled((home + 1) % after.radios.size) and after.is_caught_up()
+  }
+
+  if before.is_settled(home) {
+    count = before.radios.size
+    turns = turns_had(count, 6, home)
+    if greeting is some(said) { greeting_makes_progress(before, after, home, said, turns) }
+    prove turns_had(count, 6, home + 1) == turns.with_item_at(home, 7)
+    prove after.has_progress(turns_had(count, 6, home + 1))
+    six_turns_are_enough(after, turns_had(count, 6, home + 1))
+    if home + 1 == count { prove after.has_progress(turns_had(count, 6, 0)) }
+  }
+}
+
+proof fn messages_keep_progress(before: Network, after: Network, turns: [Int]) {
+  require after.is_same_but_for_messages(before)
+  claim if before.has_progress(turns) { after.has_progress(turns) }
+
+  prove every a: Id {
+    after.is_on(a) == before.is_on(a) and after.is_willing(a) == before.is_willing(a)
+  }
+
+  prove every a: Id, b: Id { after.hears(a, b) == before.hears(a, b) }
+  prove every a: Id, b: Id { after.heard(a, b) == before.heard(a, b) }
+  prove every a: Id, b: Id, c: Id { after.covers(a, b, c) == before.covers(a, b, c) }
 }
