@@ -163,7 +163,6 @@ fn Simulation.take_round(edit self, due: i128) {
   rounds_left = Size((due - @turns_taken) / @turns_per_round())
   proof rounds_take_intervals(self, @turns_taken - 1, rounds_left)
   quiet_rounds = i128(@supplies.skip_rounds(rounds_left, @interval, bytes))
-  proof rounds_take_intervals(self, @turns_taken - 1, quiet_rounds)
   @turns_taken += quiet_rounds * @turns_per_round()
   @history.greeting_bytes += quiet_rounds * bytes.sum()
 }

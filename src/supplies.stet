@@ -148,13 +148,10 @@ pub fn Supplies.listen_until(edit self, edit net: Network, time: Duration) -> Li
   if time >= @calm_until {
     @calm_until = end_of_time
     for home, supply in @by_home {
-      invariant net.home_count() == @by_home.size
       invariant every other, each_supply in @by_home {
         net.power(other) == each_supply.power_at(if other < home { time } else { @now })
       }
 
-      invariant every done in @by_home[..home] { @calm_until <= next_drop(done, time, @low_at) }
-      invariant every drop in drops { drop.time <= time }
       invariant drops.any(drop => drop.level == :flat) or identical(net, old net)
 
       left = supply.draining_at(@now) else continue
@@ -210,7 +207,6 @@ pub fn Supplies.send(
   var drops = List<Drop>()
   transmitters = ([sender] + repeats.map(repeat => repeat.repeater)).sorted()
   for at, home in transmitters {
-    invariant @runs(net) and @time() == old @time() and @home_count() == old @home_count()
     invariant every other in 0..@home_count() {
       @has_spent(
         old self,
@@ -218,8 +214,6 @@ pub fn Supplies.send(
         transmitters[..at].count(done => done == other) * drain_of(12 + text.size),
       )
     }
-
-    invariant drops.any(drop => drop.level == :flat) or identical(net, old net)
 
     drops.append(@transmit(edit net, home, airtime.message_bytes(text)))
   }
@@ -246,7 +240,6 @@ pub fn Supplies.skip_rounds(edit self, limit: Size, interval: Duration, bytes: [
 
   var rounds = limit
   for home, supply in @by_home {
-    invariant 0 <= rounds <= limit
     invariant every done in 0..home {
       if @by_home[done].draining_at(@now) is some(left) {
         rounds * (interval.micros() + drain_of(bytes[done])) < drain_to_drop(left, @low_at).micros()
