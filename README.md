@@ -4,10 +4,12 @@ Household text radios jam the channel if every one of them repeats every message
 lists its neighbors in periodic greetings, learns who is two hops away, and appoints a few repeaters
 to cover them, preferring homes with backup power. This command simulates a neighborhood of those
 radios, and shows who repeated what, who missed out and why, and the airtime compared with flooding.
+Give the homes a charge, and it also shows whose battery goes flat, and when.
 
     stet build -o tmp/radios
     tmp/radios examples/power-cut.txt
     tmp/radios --greet-every 15m < examples/power-cut.txt
+    tmp/radios examples/batteries.txt
 
 Part of what the first run prints:
 
@@ -42,14 +44,38 @@ longer to notice a change.
 | Line | Meaning |
 |-|-|
 | `home NAME POWER` | A home, whose power is `backup`, `battery`, `unwilling` (never repeats) or `off` |
+| `charge NAME TIME` | Its battery lasts TIME while only listening. With no charge, it never runs down |
 | `link NAME OTHER...` | NAME and each OTHER hear each other |
 | `oneway NAME OTHER...` | Each OTHER hears NAME, but not the reverse |
 | `cut NAME OTHER...` | Neither hears the other |
 | `at TIME send NAME TEXT` | A message. TIME counts from the start, as in `90s` or `1h30m` |
 | `at TIME set NAME POWER` | A battery fails, a generator starts, or a home stops repeating |
+| `at TIME charge NAME TIME` | Its charge is replaced |
 | `at TIME link NAME OTHER...` | A link changes, and likewise with `oneway` or `cut` |
 | `at TIME wait` | Nothing happens, but the run goes on until then |
 | `# ...` | A comment |
+
+## Batteries
+
+While a radio is `battery` or `unwilling`, each second takes a second of its charge, and so does
+each byte that it transmits. On backup power or off, it keeps its charge.
+
+A battery is low with an hour or less left, or what `--low-at TIME` gives. Its greetings then say
+so, and its neighbors spare it if they can. At zero it goes flat, and the radio is off until it gets
+a new charge or backup power. Part of what examples/batteries.txt prints:
+
+    0:17:46  Bo runs low
+    0:23:45  Di appoints Cy (was Bo)
+    ...
+    1:14:28  Bo goes flat
+    ...
+    1:30:00  Cy gets a charge of 8:00:00
+    ...
+    Battery  Repeats  At the end       With flooding
+    Bo       1        flat at 1:14:28  flat at 1:18:12
+    Cy       2        7:27:11 left     7:28:59 left
+
+The last column plays the same file again, with no greetings and every willing radio repeating.
 
 ## What's proved, and what's tested
 
@@ -67,6 +93,8 @@ src/repeaters.stet). They're about the links as its neighbors' last greetings ga
 - Each repeater covers a home that no other one does. The list isn't always the shortest possible.
 - A repeater on a battery covers a home that neither the other repeaters nor any neighbor with
   backup power does. So no battery could be spared by appointing homes with backup power instead.
+- A repeater that said it was low covers a home that neither the other repeaters nor any willing
+  neighbor that isn't low does.
 
 While a radio stays on, it repeats a message at most once, never its own, only while it's willing,
 and only for a two-way neighbor that appointed it. A change of power leaves all that it knows.
@@ -78,13 +106,30 @@ These are about the real links, in a neighborhood of any size (src/network.stet)
 - **The radios catch up.** Whatever they believed before, six rounds of greetings in the order of
   the `home` lines, with no change meanwhile, leave every home two hops away covered by a repeater
   that knows of its appointment. So they have caught up when the clock starts. That they have again
-  six intervals after each later change, and then stay so, is only tested.
+  six intervals after each later change is only tested.
+- **Turning low undoes none of that.** A battery that runs low changes nothing in the network. After
+  those six rounds, each further turn to greet and each message leaves the radios caught up,
+  whichever of them say that they're low. So no home on a two-way path loses a message to it.
 - **A message then gets through.** Once they have caught up, it reaches every home that's joined to
   its sender by two-way links through willing radios.
 - **No message takes more airtime than flooding it,** even before they have caught up. In both, a
   radio transmits at most once, a repeater is willing and has heard the message, and the homes
   reached are just those that hear a transmission. In flooding, every willing one of them repeats.
   The size of a transmission, and the totals, are only tested.
+
+### Proved of the batteries
+
+These are in src/supplies.stet and src/simulation.stet.
+
+- **A radio loses just what it spends.** At each turn to greet and each event, a radio that's on its
+  battery has lost the time that has passed and a second for each byte that it transmitted, or else
+  all that it had. Any other keeps its charge, unless it's given a new one. Rounds that are counted
+  without being played take just as much for the bytes that they're given, and take no battery low
+  or flat. That they're given the right bytes is only tested, and so is the size of a greeting.
+- **A flat radio is off,** so it neither transmits nor hears, and every other radio is as it was set.
+
+The charges at the start, the times and order of `runs low` and `goes flat`, and the table with its
+run under flooding are only tested.
 
 ### Proved of the command
 
@@ -97,12 +142,15 @@ These are about the real links, in a neighborhood of any size (src/network.stet)
 
 ### Only tested
 
-Drawn files of up to ten homes are played through the command, with several intervals. Each report
-is checked against the real links, and against a plain replay of every greeting (src/audit.tests):
+Drawn files of up to ten homes are played through the command, with several intervals, and with and
+without charges. Each report is checked against the real links, and against a plain replay of every
+greeting and battery (src/audit.tests):
 
 - the repeaters at the start, and after every greeting, with the time of each change
 - that six intervals after the last change, the repeaters are right for the real links, with none
-  to spare and backup power preferred, and a message reaches everyone that it should
+  to spare, backup power preferred and low batteries spared, and a message reaches everyone that it
+  should, however lately a battery ran low
+- when each battery runs low or goes flat, and each row of the table of batteries
 - who repeated each message and for whom, who missed it and why, and its airtime and flooding's
 - every total, the greetings' airtime included
 
@@ -111,9 +159,14 @@ the radios are still catching up (src/network.tests):
 
 - A link that has only been one-way doesn't count, even if it reverses once.
 - If links and radios have only been added since they last caught up, a message still reaches each
-  home that had a two-way path through willing radios then.
+  home that had a two-way path through willing radios then. That holds if batteries turn low too.
 
 Mistakes in the file, the report's layout and the exit codes are tested on examples, and
 test/lost-output.sh writes to a full disk. test/large.sh runs 2,500 homes for a year, which takes 5
 to 8 seconds. Very dense neighborhoods are slower: 500 homes that each hear 250 took 20 to 30
 seconds for 20 messages.
+
+test/large-batteries.sh drains the 2,500 homes' batteries for thirty years, in about 4 seconds. Each
+battery that runs low or flat costs a few rounds of everyone's greetings, as any other change does.
+With all of them running down over two days, a run took 13 seconds. With each at its own time over
+most of a year, it took 7 minutes.

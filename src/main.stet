@@ -7,8 +7,9 @@ import ./scenario
 import ./simulation
 import ./supply
 
-// Simulates a neighborhood's text radios, and shows who repeated each message, who missed it and
-// the airtime compared with flooding. FILE, or standard input, has lines like these:
+// Simulates a neighborhood's text radios, and shows who repeated each message, who missed it,
+// whose battery runs low or goes flat, and how the airtime and the batteries compare with flooding.
+// FILE, or standard input, has lines like these:
 //
 //   home NAME POWER            POWER is backup, battery, unwilling or off
 //   charge NAME TIME           its battery lasts TIME while listening, less 1s for each byte sent

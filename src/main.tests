@@ -502,6 +502,22 @@ test "the example prints what README.md shows" with scenarios {
   })
 }
 
+const batteries: [u8] = embed "../examples/batteries.txt"
+
+test "the example with batteries prints what README.md shows" with scenarios {
+  with_tool(() => {
+    output = run_command("", input: batteries.utf8_lossy()).stdout
+    expect output.contains("0:17:46  Bo runs low\n0:23:45  Di appoints Cy (was Bo)\n")
+    expect output.contains("1:14:28  Bo goes flat\n")
+    expect output.contains("1:30:00  Cy gets a charge of 8:00:00\n")
+    expect output.contains("""
+      Battery  Repeats  At the end       With flooding
+      Bo       1        flat at 1:14:28  flat at 1:18:12
+      Cy       2        7:27:11 left     7:28:59 left
+      """)
+  })
+}
+
 test "the report on a drawn file keeps every rule" (seed: u32) with scenarios {
   town = drawn.town(seed, has_charges: false)
   with_tool(() => {
