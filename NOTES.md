@@ -2,12 +2,15 @@
 
 ## Open questions
 
-- **Does rule 11 cover a home that only overhears a repeater?** A home at the far end of a one-way
-  link gets a message only if the radio that it hears happens to repeat. If that radio runs low and
-  is spared, the home stops getting them. Keeping the radio on the list would break rules 2, 3 and
-  10, so rule 11 is taken to be about the homes of rule 6.
-- **Does going flat again move `flat at`?** It doesn't. A radio that's set to `battery` with no
-  charge left prints `goes flat`, but the table keeps the time at which the charge ran out.
+- **Should a favorite outrank backup power, or be kept while it's low?** It doesn't, and it isn't.
+  The ticket has a favorite replace any repeater whose homes it covers, but rules 4 and 10 forbid a
+  battery in place of backup power, and a low battery in place of one that isn't. Those rules win.
+- **May a favorite displace more than one repeater?** It may. If it leaves another repeater with no
+  home that rules 3, 4 and 10 would appoint it for, that one goes too, and any homes that still
+  needed it go to neighbors with better power. The other way to keep those rules is to pass over the
+  favorite.
+- **Should the message for an unknown keyword list `favorite`?** It doesn't, since a file without
+  favorites has to print just what it did before.
 
 ## Rules that must always hold
 
@@ -26,7 +29,11 @@
 9. A radio loses exactly the charge that it spends, and a flat one neither transmits nor hears.
 10. A low radio is only appointed for a home that neither my other repeaters nor any willing
     neighbor that isn't low reaches.
-11. A battery turning low never costs any home a message, even while the radios catch up with it.
+11. A battery turning low never costs the homes of rule 6 a message, even while the radios catch up
+    with it. A home that only overhears a repeater, on a one-way link, isn't promised its messages.
+12. A favorite only affects its own home's choice. A file without favorites prints what it would if
+    there were no such line, and as quickly.
+13. Once the radios have caught up, a favorite never costs the homes of rule 6 a message.
 
 ## Other rules
 
@@ -42,7 +49,11 @@
 - The radios have been on before the clock starts, so they have their repeaters at 0s. Those early
   greetings aren't counted as airtime.
 - The radios greet in the order of the `home` lines, spaced evenly over the interval. An earlier
-  home also wins a tie between equally good repeaters.
+  home also wins a tie between equally good repeaters, unless the other is the favorite.
+- A radio first chooses as if it had no favorite. Its favorite then takes the place of a repeater on
+  the same kind of power (backup, battery or low battery), if the same homes would be covered. Of
+  several such repeaters, the latest in the `home` lines gives way.
+- A favorite is the household's setting, so a radio doesn't forget it when it goes off or flat.
 - Times are kept to the microsecond, and the report rounds them down to whole seconds.
 - A radio takes a link for two-way once the neighbor has answered a greeting in which the radio
   listed it. So a new link takes three greetings to count at one end, and four at the other.
@@ -69,6 +80,7 @@
 - A greeting or a message is finished first, with all its repeats, and then takes whatever is left.
 - A flat radio is off, as by `set NAME off`. A new charge puts it back on as it was last set, and
   backup power does too. Set to `battery` or `unwilling` with no charge left, it goes flat again.
+  That doesn't move `flat at` in the table, which is when the charge ran out.
 - Running low or flat by listening comes at its exact time, before any event or greeting then. By
   transmitting, it comes just after that greeting's or message's lines. Homes that do so together go
   in the order of the `home` lines, each low before flat.

@@ -170,7 +170,7 @@ test "a new charge for a radio that's on changes nothing that it knows, and need
     == [Entry { time: 1m, happening: :charge_set(2, 30m) }]
 }
 
-// NOTES.md asks the owner about this.
+// Rule 11 promises such a home nothing.
 test "a home that only overhears a low repeater loses it when it's spared" {
   street = "{diamond}\nhome Ed backup\noneway Bo Ed\nat 0s set Bo battery\ncharge Bo 80m"
   expect misses_in(street, "10m", "Ada") == []
