@@ -31,8 +31,8 @@ pub spec fn is_beyond_better(home: Id, source: Source, candidates: [Candidate]) 
 
 // Returns candidates that cover all the homes that any of them reaches, with none to spare. Each is
 // only chosen for a home that's beyond the rest of the choice, and beyond all those with a better
-// source of power.
-pub fn choose(candidates: [Candidate]) -> List<Candidate> {
+// source of power. Within those rules, `favorite` takes the place of one of the usual choice.
+pub fn choose(candidates: [Candidate], favorite: Id? = none) -> List<Candidate> {
   claim every repeater in result { candidates.has(repeater) }
   claim every candidate in candidates {
     every home in candidate.reaches { is_covered(home, result) }
@@ -44,12 +44,46 @@ pub fn choose(candidates: [Candidate]) -> List<Candidate> {
     }
   }
 
-  // The shortlist only keeps the answer short. The rules above hold whatever is on it.
-  // Among equals the lowest id goes last, since that's the most preferred place.
-  favored = shortlist(candidates)
+  usual = choose_from_shortlist(candidates, shortlist(candidates))
+  stand_in = candidates.first_where(candidate => candidate.id == favorite) else return usual
+  replaced = place_for(stand_in, usual) else return usual
+
+  // Choosing again makes just this swap, unless it leaves another repeater that the rules forbid.
+  swapped = usual.map(repeater => if repeater.id == replaced { stand_in.id } else { repeater.id })
+  choose_from_shortlist(candidates, Set.of(swapped))
+}
+
+// The repeater that gives way to `favorite`, if any does. One with a better source never does,
+// since sparing batteries outranks a favorite.
+fn place_for(favorite: Candidate, chosen: [Candidate]) -> Id? {
+  var covered_anyway = homes_shared(chosen)
+  covered_anyway.extend(favorite.reaches)
+  replaceable = chosen.filter(repeater => {
+    repeater.id != favorite.id
+      and repeater.source == favorite.source
+      and repeater.reaches.all(home => covered_anyway.has(home))
+  })
+
+  replaceable.map(repeater => repeater.id).max()
+}
+
+// The homes that more than one repeater reaches.
+fn homes_shared(chosen: [Candidate]) -> Set<Id> {
+  var reached = Set<Id>(), shared = Set<Id>()
+  for repeater in chosen {
+    shared.extend(repeater.reaches.filter(home => reached.has(home)))
+    reached.extend(repeater.reaches)
+  }
+
+  shared
+}
+
+// The rules of `choose` hold whoever is on the shortlist. It only decides among equal sources, and
+// after that the lowest id goes last, since that's the most preferred place.
+fn choose_from_shortlist(candidates: [Candidate], listed: Set<Id>) -> List<Candidate> {
   drop_redundant(
     candidates.sorted_by(
-      candidate => (candidate.source.rank, Int(favored.has(candidate.id)), -candidate.id)
+      candidate => (candidate.source.rank, Int(listed.has(candidate.id)), -candidate.id)
     )
   )
 }

@@ -1,3 +1,5 @@
+import random
+
 fn backup(id: Id, take reaches: List<Id>) -> Candidate {
   Candidate { id, source: :backup, reaches }
 }
@@ -10,8 +12,8 @@ fn low(id: Id, take reaches: List<Id>) -> Candidate {
   Candidate { id, source: :low_battery, reaches }
 }
 
-fn chosen_ids(candidates: [Candidate]) -> List<Id> {
-  choose(candidates).map(repeater => repeater.id).sorted()
+fn chosen_ids(candidates: [Candidate], favorite: Id? = none) -> List<Id> {
+  choose(candidates, favorite).map(repeater => repeater.id).sorted()
 }
 
 test "nobody is chosen when there's nobody to cover" {
@@ -122,4 +124,118 @@ test "the choice covers everyone, and no longer does if anyone is removed" (
   for removed in chosen {
     expect union_of(chosen.filter(other => other.id != removed.id)) != union_of(chosen)
   }
+}
+
+test "a favorite takes the place of a repeater that does the same job" {
+  source = each(Source.all)
+  candidates = [1, 2, 3].map(id => Candidate { id, source, reaches: [10] })
+  favorite: Id = each(1, 2, 3)
+  expect chosen_ids(candidates, favorite) == [favorite]
+}
+
+test "a favorite only has to reach the homes that the other repeaters don't" {
+  expect chosen_ids([battery(1, [10, 11]), battery(2, [11, 12]), battery(3, [10])], 3) == [2, 3]
+}
+
+test "a favorite that can't take anyone's place changes nothing" {
+  candidates = [battery(1, [10, 11]), battery(2, [10]), battery(3, [11]), battery(4, [])]
+  expect chosen_ids(candidates, each(2, 3, 4, 5)) == [1]
+  expect chosen_ids([], 1) == []
+}
+
+test "of several repeaters that a favorite could replace, the latest gives way" {
+  candidates = [battery(1, [10, 11]), battery(2, [11, 12]), battery(3, [10, 12])]
+  expect chosen_ids(candidates) == [1, 2] and chosen_ids(candidates, 3) == [1, 3]
+}
+
+test "a favorite never replaces a repeater with better power" {
+  expect chosen_ids([backup(1, [10]), battery(2, [10])], 2) == [1]
+  expect chosen_ids([backup(1, [10]), low(2, [10])], 2) == [1]
+  expect chosen_ids([battery(1, [10]), low(2, [10])], 2) == [1]
+}
+
+test "an earlier repeater gives way if the latest has better power than the favorite" {
+  candidates = [battery(1, [10, 11]), backup(2, [11, 12]), battery(3, [10, 12])]
+  expect chosen_ids(candidates) == [1, 2] and chosen_ids(candidates, 3) == [2, 3]
+}
+
+test "a repeater that the favorite leaves with nothing to do goes too" {
+  candidates = [
+    battery(1, [10, 11, 12, 13]),
+    battery(2, [10, 11, 14]),
+    battery(3, [12, 15]),
+    battery(4, [12, 13, 15]),
+    battery(5, [14]),
+  ]
+  expect chosen_ids(candidates) == [1, 2, 3] and chosen_ids(candidates, 4) == [2, 4]
+}
+
+test "a repeater is spared if better power reaches the homes that the favorite leaves it" {
+  (source, better) = each((Source.battery, Source.backup), (Source.low_battery, Source.battery))
+  candidates = [
+    Candidate { id: 1, source, reaches: [10, 11, 12, 13, 16] },
+    Candidate { id: 2, source, reaches: [10, 11, 14] },
+    Candidate { id: 3, source, reaches: [12, 15] },
+    Candidate { id: 4, source, reaches: [12, 13, 15] },
+    Candidate { id: 5, source, reaches: [14] },
+    Candidate { id: 6, source: better, reaches: [16] },
+  ]
+  expect chosen_ids(candidates) == [1, 2, 3] and chosen_ids(candidates, 4) == [2, 4, 6]
+}
+
+// Most of them share a source, so that they can stand in for each other.
+fn draw_candidates(edit rng: random.Rng) -> List<Candidate> {
+  common = Source.all[rng.below(3)]
+  List.filled_by(10, id => Candidate {
+    id,
+    source: if rng.below(4) == 0 { Source.all[rng.below(3)] } else { common },
+    reaches: Set.of(List.filled_by(rng.below(7), _ => Id(10 + rng.below(10)))).keys(),
+  })
+}
+
+test "a favorite makes just the ticket's swap, wherever the rules allow it" (seed: u32) {
+  var rng = random.new(seed)
+  candidates = draw_candidates(edit rng)
+  usual = chosen_ids(candidates)
+  for favorite in candidates {
+    chosen = chosen_ids(candidates, favorite.id)
+    expect keeps_rules(chosen, candidates)
+
+    // A swap for a repeater on other power always breaks a rule.
+    var replaced: Id? = none
+    for repeater in usual {
+      swapped = with_swap(usual, repeater, favorite.id)
+      if candidates[repeater].source != favorite.source {
+        expect not keeps_rules(swapped, candidates)
+      } else if covers_all(swapped, candidates) {
+        replaced = repeater
+      }
+    }
+
+    latest = replaced else {
+      expect chosen == usual
+      continue
+    }
+
+    wanted = with_swap(usual, latest, favorite.id)
+    expect chosen == wanted or not keeps_rules(wanted, candidates)
+    expect chosen.has(favorite.id)
+    expect chosen.all(id => wanted.has(id) or candidates[id].source.rank > favorite.source.rank)
+  }
+}
+
+fn with_swap(chosen: [Id], replaced: Id, favorite: Id) -> List<Id> {
+  (chosen.filter(id => id != replaced) + [favorite]).sorted()
+}
+
+fn covers_all(chosen: [Id], candidates: [Candidate]) -> Bool {
+  union_of(candidates.filter(candidate => chosen.has(candidate.id))) == union_of(candidates)
+}
+
+// Rules 1, 3, 4 and 10, where each candidate's id is its position.
+fn keeps_rules(chosen: [Id], candidates: [Candidate]) -> Bool {
+  covers_all(chosen, candidates) and chosen.all(id => {
+    better = candidates.filter(other => other.source.rank > candidates[id].source.rank)
+    not covers_all(chosen.filter(other => other != id) + better.map(other => other.id), candidates)
+  })
 }
