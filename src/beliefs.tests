@@ -67,6 +67,7 @@ pub fn Beliefs.greet(edit self, world: World, turn: Int, home: Id, chosen: [Id])
     world.homes(),
     backups,
     @heard[home].keys().filter(other => @heard[home][other].is_low),
+    world.favorites.get(home),
     repeaters => @covered(world, home, repeaters),
   )
 

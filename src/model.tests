@@ -8,7 +8,12 @@ import ./repeaters { Id }
 
 pub const home_count = 12
 
-pub type World { pub powers: List<Power?>, pub low: List<Id> = [], carries: Set<(Id, Id)> }
+pub type World {
+  pub powers: List<Power?>,
+  pub low: List<Id> = [],
+  pub favorites: Map<Id, Id> = Map(),
+  carries: Set<(Id, Id)>,
+}
 
 pub fn World.new(size: Size = home_count) -> World {
   World { powers: List.filled_by(size, _ => none), carries: Set() }
@@ -68,6 +73,16 @@ pub fn World.improve(edit self, edit network: Network, edit rng: random.Rng) {
   network.links.set(from, to, :two_way)
 }
 
+// Gives each home a favorite among the radios that it hears, if there are any.
+pub fn World.pick_favorites(edit self, edit network: Network, edit rng: random.Rng) {
+  for home in @homes() {
+    heard = @homes().filter(other => @hears(home, other))
+    if rng.choice(heard) is some(favorite) { @favorites[home] = favorite }
+  }
+
+  network.favorites = @favorites
+}
+
 pub fn homes() -> List<Id> { List.filled_by(home_count, home => Id(home)) }
 
 pub fn World.homes(self) -> List<Id> { List.filled_by(@powers.size, home => Id(home)) }
@@ -112,13 +127,15 @@ pub fn World.joined_through(self, relays: [Id], sender: Id, is_hop: fn(Id, Id) -
   joined
 }
 
-// Checks rules 1 to 4 and 10, and that the earlier home wins a tie. `covered` gives the homes that
-// some repeaters would cover, in order.
+// Checks rules 1 to 4 and 10, that the favorite is chosen if it could replace a repeater on the
+// same power, and that otherwise the earlier home wins a tie. `covered` gives the homes that some
+// repeaters would cover, in order.
 pub fn expect_right_choice(
   chosen: [Id],
   homes: [Id],
   backups: [Id],
   low: [Id],
+  favorite: Id?,
   covered: fn([Id]) -> List<Id>,
 ) {
   expect covered(chosen) == covered(homes)
@@ -128,7 +145,13 @@ pub fn expect_right_choice(
     expect covered(others) != covered(chosen)
     expect backups.has(repeater) or covered(others + backups) != covered(chosen)
     expect not low.has(repeater) or covered(others + not_low) != covered(chosen)
-    expect not homes.any(earlier => {
+    if favorite is some(wanted) and wanted != repeater {
+      expect backups.has(wanted) != backups.has(repeater)
+        or low.has(wanted) != low.has(repeater)
+        or covered(others + [wanted]) != covered(chosen)
+    }
+
+    expect repeater == favorite or not homes.any(earlier => {
       earlier < repeater
         and backups.has(earlier) == backups.has(repeater)
         and low.has(earlier) == low.has(repeater)
@@ -139,5 +162,12 @@ pub fn expect_right_choice(
 
 pub fn World.expect_right_repeaters(self, home: Id, chosen: [Id]) {
   backups = @homes().filter(other => @powers[other] == :backup)
-  expect_right_choice(chosen, @homes(), backups, @low, repeaters => @covered(home, repeaters))
+  expect_right_choice(
+    chosen,
+    @homes(),
+    backups,
+    @low,
+    @favorites.get(home),
+    repeaters => @covered(home, repeaters),
+  )
 }

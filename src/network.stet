@@ -12,7 +12,8 @@ pub const rounds_to_settle = radio.missed_greetings_limit + 3
 
 pub type Network {
   pub links: Links,
-  radios: List<Radio?>,  // none for a radio that's off
+  pub favorites: Map<Id, Id> = Map(),  // by home, since a radio forgets all when it goes off
+  radios: List<Radio?>,                // none for a radio that's off
   messages_sent: MessageId = 0,
 }
   claim every home, slot in @radios {
@@ -84,7 +85,7 @@ pub fn Network.greet(edit self, home: Id, is_low: Bool = false) -> Frozen<Greeti
   }
 
   edit sender = @radios[home] else return none
-  greeting = Frozen.of(sender.greet(is_low))
+  greeting = Frozen.of(sender.greet(is_low, @favorites.get(home)))
   spec greeted = self
   listeners = @links.listeners_of(home)
   for at, listener in listeners {

@@ -115,6 +115,15 @@ test "a radio that's switched off and on again knows nobody" {
   expect network.greet(0) is some(greeting) and greeting.two_way == [] and greeting.repeaters == []
 }
 
+test "a radio that's switched off and on again still has its favorite" {
+  var network = diamond()
+  network.set_power(1, :battery)
+  network.favorites[0] = 2
+  network.set_power(0, none)
+  network.set_power(0, :battery)
+  expect network.catch_up(Set()) == [[2], [0], [0], [1]]
+}
+
 fn repeaters_of(outcome: Spread) -> List<Id> { outcome.repeats.map(repeat => repeat.repeater) }
 
 test "once the radios settle, a message reaches everyone on a willing two-way path" (seed: u32) {
@@ -152,6 +161,14 @@ test "batteries that turn low cost nobody a message, even as links and radios ar
 ) {
   var rng = random.new(seed), world = World.new(), network = Network.new(model.home_count)
   stir(edit world, edit network, edit rng)
+  expect_no_loss_as_batteries_turn_low(edit world, edit network, edit rng)
+}
+
+fn expect_no_loss_as_batteries_turn_low(
+  edit world: World,
+  edit network: Network,
+  edit rng: random.Rng,
+) {
   _ = settle(edit network, edit rng)
   senders = homes().filter(home => world.is_on(home))
   joined = senders.map(sender => world.joined_to(sender, (from, to) => world.is_two_way(from, to)))
@@ -165,6 +182,33 @@ test "batteries that turn low cost nobody a message, even as links and radios ar
       for at, sender in senders { expect network.send(sender).reached.has_all(joined[at]) }
     }
   }
+}
+
+// It has more links and willing radios than `stir` leaves, so that favorites often matter.
+fn stir_with_favorites(edit world: World, edit network: Network, edit rng: random.Rng) {
+  stir(edit world, edit network, edit rng)
+  for _ in 0..12 { world.improve(edit network, edit rng) }
+  world.pick_favorites(edit network, edit rng)
+}
+
+test "a favorite keeps the rules, and only changes its own home's choice" (seed: u32) {
+  var rng = random.new(seed), world = World.new(), network = Network.new(model.home_count)
+  stir_with_favorites(edit world, edit network, edit rng)
+  with_all = settle(edit network, edit rng)
+  for home, chosen in with_all { world.expect_right_repeaters(home, chosen) }
+
+  network.favorites.retain((home, _) => home % 2 == 0)
+  with_half = settle(edit network, edit rng)
+  network.favorites.clear()
+  for home, usual in settle(edit network, edit rng) {
+    expect with_half[home] == if home % 2 == 0 { with_all[home] } else { usual }
+  }
+}
+
+test "favorites cost nobody a message, even as batteries turn low and links are added" (seed: u32) {
+  var rng = random.new(seed), world = World.new(), network = Network.new(model.home_count)
+  stir_with_favorites(edit world, edit network, edit rng)
+  expect_no_loss_as_batteries_turn_low(edit world, edit network, edit rng)
 }
 
 test "even with stale beliefs, only radios that flooding would use repeat, once each" (seed: u32) {

@@ -130,8 +130,8 @@ pub fn Radio.hear_greeting(edit self, greeting: Frozen<Greeting>) {
 
 // Call this once in each round. It forgets the neighbors that have gone quiet, and chooses the
 // repeaters again from those that are left. `is_low` is whether it's on a low battery, which only
-// matters to its neighbors' choices.
-pub fn Radio.greet(edit self, is_low: Bool = false) -> Greeting {
+// matters to its neighbors' choices. `favorite` only matters to its own.
+pub fn Radio.greet(edit self, is_low: Bool = false, favorite: Id? = none) -> Greeting {
   claim every other: Id {
     @neighbors.has(other)
       == ((old @neighbors).get(other) is some(neighbor) and neighbor.age < missed_greetings_limit)
@@ -142,7 +142,7 @@ pub fn Radio.greet(edit self, is_low: Bool = false) -> Greeting {
       and neighbor.age == (old @neighbors)[other].age + 1
   }
 
-  claim result == @greeting(is_low) and result.is_low == is_low
+  claim result == @greeting(is_low, favorite) and result.is_low == is_low
   claim @could_say(result)
 
   @neighbors.retain((_, neighbor) => neighbor.age < missed_greetings_limit)
@@ -154,10 +154,10 @@ pub fn Radio.greet(edit self, is_low: Bool = false) -> Greeting {
     if has_news { neighbor.is_behind = true }
   }
 
-  @greeting(is_low)
+  @greeting(is_low, favorite)
 }
 
-fn Radio.greeting(self, is_low: Bool) -> Greeting {
+fn Radio.greeting(self, is_low: Bool, favorite: Id?) -> Greeting {
   claim result.sender == @id and result.power == @power and result.is_low == is_low
   claim every other: Id { result.two_way.has(other) == @is_two_way(other) }
   claim every other: Id {
@@ -204,7 +204,7 @@ fn Radio.greeting(self, is_low: Bool) -> Greeting {
   unconfirmed = heard.filter(other => @is_listed_by(other) and not @answers_me(other))
   two_way = heard.filter(other => @answers_me(other))
   candidates = @candidates(two_way)
-  chosen = repeaters.choose(candidates)
+  chosen = repeaters.choose(candidates, favorite)
   appointed = chosen.map(repeater => repeater.id)
   prove every at in 0..chosen.size {
     @is_described_by(chosen[at]) and appointed[at] == chosen[at].id

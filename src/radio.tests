@@ -78,6 +78,22 @@ test "the lowest id wins a tie, whoever was heard first" {
   expect appointed_after([from(2, :battery, [me, 5]), from(1, :battery, [me, 5])]) == [1]
 }
 
+test "a favorite wins a tie, and changes nothing else in the greeting" {
+  var radio = radio_that_heard([from(1, :battery, [me, 5]), from(2, :battery, [me, 5])])
+  expect radio.greet(favorite: 2) == Greeting { ..from(me, :battery, [1, 2]), repeaters: [2] }
+}
+
+test "a favorite is passed over if it's unwilling or low, or either hop is one-way" {
+  favorite = each(
+    from(2, :unwilling, [me, 5]),
+    from_low(2, [me, 5]),
+    from(2, :battery, [5]),
+    Greeting { ..from(2, :battery, [me]), one_way: [5] },
+  )
+  var radio = radio_that_heard([from(1, :battery, [me, 5]), favorite])
+  expect radio.greet(favorite: 2).repeaters == [1]
+}
+
 test "a repeater is replaced when it has missed three greetings" {
   var radio = radio_that_heard([from(1, :backup, [me, 5])])
   for missed in 0..=3 {
