@@ -13,6 +13,7 @@ import ./supply
 //
 //   home NAME POWER            POWER is backup, battery, unwilling or off
 //   charge NAME TIME           its battery lasts TIME while listening, less 1s for each byte sent
+//   favorite NAME OTHER        NAME appoints OTHER in place of a repeater that's no better
 //   link NAME OTHER...         NAME and each OTHER hear each other
 //   oneway NAME OTHER...       each OTHER hears NAME, but not the reverse
 //   cut NAME OTHER...          neither hears the other

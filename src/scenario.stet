@@ -6,7 +6,7 @@ import ./repeaters { Id }
 import ./supply { Lifetime }
 
 // A power of none means that the radio is off. With no charge, it never runs down.
-pub data Home { name: Text, power: Power?, charge: Lifetime? = none }
+pub data Home { name: Text, power: Power?, charge: Lifetime? = none, favorite: Id? = none }
 pub data LinkChange { from: Id, to: Id, link: Link }
 
 pub type Action =
@@ -51,9 +51,12 @@ fn Parser.read_line(edit self, bytes: [u8]) {
   } else if keyword == "charge" {
     home = @read_id(edit line)
     @scenario.homes[home].charge = line.lifetime()
+  } else if keyword == "favorite" {
+    @read_favorite(edit line)
   } else if keyword == "at" {
     @read_event(edit line)
   } else {
+    // NOTES.md says why this list leaves out `favorite`.
     link = link_named(keyword) else fail expected("home, charge, link, oneway, cut or at", keyword)
     @scenario.links.append(@read_links(edit line, link))
   }
@@ -70,6 +73,14 @@ fn Parser.read_home(edit self, edit line: Line) {
   power = line.power()
   @ids[name] = @scenario.homes.size
   @scenario.homes.push(Home { name, power })
+}
+
+fn Parser.read_favorite(edit self, edit line: Line) {
+  home = @read_id(edit line)
+  favorite = @read_id(edit line)
+  if favorite == home { fail Problem { message: "a home can't be its own favorite" } }
+
+  @scenario.homes[home].favorite = favorite
 }
 
 fn Parser.read_event(edit self, edit line: Line) {

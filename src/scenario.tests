@@ -38,6 +38,11 @@ test "a later charge line replaces an earlier one, and one with a time is an eve
   expect plan.events == [Event { time: 3m, action: :set_charge(2, 8h) }]
 }
 
+test "a later favorite line replaces an earlier one, wherever it comes" {
+  plan = parse(three_homes + "favorite Bo Ada\nfavorite Cy Bo\nat 3m wait\nfavorite Bo Cy")
+  expect plan.homes.map(home => home.favorite) == [none, 2, 1]
+}
+
 fn problem_with(line: Str) -> Text {
   _ = parse(three_homes + line) catch e { return e.problem }
   "no problem"
@@ -64,6 +69,17 @@ test problem_with {
   "charge Ada 8"        => `expected a charge above zero, such as 8h or 1h30m, but found "8"`
   "charge Ada 1h 30m"   => `expected the end of the line, but found "30m"`
   "at 0s charge Bo -1h" => `expected a charge above zero, such as 8h or 1h30m, but found "-1h"`
+}
+
+test "a favorite line names two different homes, and has no time" {
+  expect problem_with("favorite Bo Bo") == "a home can't be its own favorite"
+  expect problem_with(each("favorite Di Bo", "favorite Bo Di"))
+    == "no home called Di comes before this line"
+  expect problem_with(each("favorite", "favorite Bo"))
+    == "expected a home's name, but the line ends"
+  expect problem_with("favorite Ada Bo Cy") == `expected the end of the line, but found "Cy"`
+  expect problem_with("at 5m favorite Ada Bo")
+    == `expected send, set, charge, link, oneway, cut or wait, but found "favorite"`
 }
 
 test "a mistake is reported with its line's number" {

@@ -98,6 +98,10 @@ fn Simulation.new(plan: Scenario, interval: Interval, low_at: LowMark) -> Simula
   power = Supplies.new(plan.homes, low_at)
   var net = power.network()
   for change in plan.links { net.links.set(change.from, change.to, change.link) }
+  for id, home in plan.homes {
+    if home.favorite is some(favorite) { net.favorites[id] = favorite }
+  }
+
   appointed = net.catch_up(power.low_homes())
   Simulation {
     network: net,
