@@ -61,6 +61,9 @@ fn Audit.start(town: Town, report: Str) -> Audit {
   batteries = Meters.new(town.plan, town.low_at)
   batteries.show(edit world)
   for change in town.plan.links { world.set_link(change.from, change.to, change.link) }
+  for id, home in town.plan.homes {
+    if home.favorite is some(favorite) { world.favorites[id] = favorite }
+  }
 
   var audit = Audit {
     lines: report.lines().map(line => line.words().list().join(" ")).filter(line => line != ""),

@@ -4,6 +4,7 @@ import ./links { Link }
 import ./model
 import ./scenario { Action, Event, Home, LinkChange, Scenario }
 import ./supply { Lifetime }
+import ./repeaters
 
 // `file` and `options` are how the command is told of the rest.
 pub data Town { plan: Scenario, interval: Duration, low_at: Duration, file: Text, options: Text }
@@ -19,7 +20,7 @@ const intervals: List<(Text, Duration)> = [
   ("--greet-every 2h", 2h),
 ]
 
-pub fn town(seed: u32, has_charges: Bool) -> Town {
+pub fn town(seed: u32, has_charges: Bool, has_favorites: Bool = false) -> Town {
   var rng = random.new(seed), plan = Scenario {}
   (options, interval) = intervals[rng.below(intervals.size)]
   home_count = 1 + max(rng.below(names.size), rng.below(names.size))
@@ -49,7 +50,23 @@ pub fn town(seed: u32, has_charges: Bool) -> Town {
     add_charges(edit plan, interval, low_at, edit rng)
   }
 
+  if has_favorites { add_favorites(edit plan, edit rng) }
   Town { file: file_text(plan, edit rng), plan, interval, low_at, options: options + low_option }
+}
+
+// A favorite seldom matters by chance, so half are given a rival that does the same job.
+fn add_favorites(edit plan: Scenario, edit rng: random.Rng) {
+  for _ in 0..plan.homes.size {
+    var homes = List.filled_by(plan.homes.size, home => repeaters.Id(home))
+    rng.shuffle(edit homes)
+    [home, favorite, rival, far, ..] = homes else return
+    plan.homes[home].favorite = favorite
+    if rng.below(2) == 0 { continue }
+    plan.homes[favorite].power = plan.homes[rival].power
+    for (from, to) in [(home, favorite), (home, rival), (far, favorite), (far, rival)] {
+      plan.links.push(LinkChange { from, to, link: :two_way })
+    }
+  }
 }
 
 // About what a round takes from a battery.
@@ -127,8 +144,12 @@ fn file_text(plan: Scenario, edit rng: random.Rng) -> Text {
     home.charge.map(charge => "charge {home.name} {charge.micros()}us")
   })
 
+  favorites = plan.homes.filter_map(home => {
+    home.favorite.map(favorite => "favorite {home.name} {names[favorite]}")
+  })
+
   events = moments.join([]).map(event => "at {event.time.micros()}us {action_text(event.action)}")
-  (homes + charges + plan.links.map(link_text) + events).join("\n")
+  (homes + charges + plan.links.map(link_text) + events + favorites).join("\n")
 }
 
 fn action_text(action: Action) -> Text {

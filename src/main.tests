@@ -779,8 +779,7 @@ test "the example with batteries prints what README.md shows" with scenarios {
   })
 }
 
-test "the report on a drawn file keeps every rule" (seed: u32) with scenarios {
-  town = drawn.town(seed, has_charges: false)
+fn run_and_audit(town: drawn.Town) {
   with_tool(() => {
     outcome = run_command(town.options, input: town.file)
     expect outcome.exit_code == 0 and outcome.stderr == ""
@@ -788,11 +787,15 @@ test "the report on a drawn file keeps every rule" (seed: u32) with scenarios {
   })
 }
 
+test "the report on a drawn file keeps every rule" (seed: u32) with scenarios {
+  run_and_audit(drawn.town(seed, has_charges: false))
+}
+
 test "the report on a drawn file with charges keeps every rule" (seed: u32) with scenarios {
-  town = drawn.town(seed, has_charges: true)
-  with_tool(() => {
-    outcome = run_command(town.options, input: town.file)
-    expect outcome.exit_code == 0 and outcome.stderr == ""
-    audit.check(town, outcome.stdout)
-  })
+  run_and_audit(drawn.town(seed, has_charges: true))
+}
+
+test "the report on a drawn file with favorites keeps every rule" (seed: u32, has_charges: Bool)
+    with scenarios {
+  run_and_audit(drawn.town(seed, has_charges, has_favorites: true))
 }
