@@ -296,6 +296,8 @@ spec fn Radio.is_described_by(self, candidate: Candidate) -> Bool {
 
 fn Radio.candidates(self, two_way: [Id]) -> List<Candidate> {
   proved require every other: Id { two_way.has(other) == @is_two_way(other) }
+  proved require two_way.all_distinct(other => other)
+  claim result.all_distinct(candidate => candidate.id)
   claim every candidate in result { @is_described_by(candidate) }
   claim every id in two_way {
     @neighbors[id].greeting.power == :unwilling or any candidate in result { candidate.id == id }

@@ -1,4 +1,5 @@
 // Chooses which of a radio's neighbors repeat for it.
+part repeaters_lemmas
 
 // A radio's number, which is also its home's.
 pub type Id = Size
@@ -29,10 +30,40 @@ pub spec fn is_beyond_better(home: Id, source: Source, candidates: [Candidate]) 
   }
 }
 
+// Says that `favorite` has the same source as the repeater at `at`, and that the same homes would
+// be covered with it in that one's place.
+spec fn could_replace(favorite: Candidate, chosen: [Candidate], at: Int) -> Bool {
+  0 <= at < chosen.size
+    and chosen[at].id != favorite.id
+    and chosen[at].source == favorite.source
+    and every home in chosen[at].reaches {
+      favorite.reaches.has(home) or not depends_on(home, chosen, at)
+    }
+}
+
+// Says that the repeater at `at` is the latest of those that `favorite` could replace.
+spec fn gives_way(favorite: Candidate, chosen: [Candidate], at: Int) -> Bool {
+  could_replace(favorite, chosen, at) and every other in 0..chosen.size {
+    if could_replace(favorite, chosen, other) { chosen[other].id <= chosen[at].id }
+  }
+}
+
+// Says that `chosen` has `favorite` and not the usual repeater at `at`, and that any other newcomer
+// has a better source than the favorite.
+spec fn has_swapped(chosen: [Candidate], usual: [Candidate], favorite: Candidate, at: Int) -> Bool {
+  0 <= at < usual.size
+    and chosen.has(favorite)
+    and not chosen.has(usual[at])
+    and every repeater in chosen {
+      repeater == favorite or usual.has(repeater) or repeater.source.rank > favorite.source.rank
+    }
+}
+
 // Returns candidates that cover all the homes that any of them reaches, with none to spare. Each is
 // only chosen for a home that's beyond the rest of the choice, and beyond all those with a better
 // source of power. Within those rules, `favorite` takes the place of one of the usual choice.
 pub fn choose(candidates: [Candidate], favorite: Id? = none) -> List<Candidate> {
+  proved require candidates.all_distinct(candidate => candidate.id)
   claim every repeater in result { candidates.has(repeater) }
   claim every candidate in candidates {
     every home in candidate.reaches { is_covered(home, result) }
@@ -44,18 +75,48 @@ pub fn choose(candidates: [Candidate], favorite: Id? = none) -> List<Candidate> 
     }
   }
 
-  usual = choose_from_shortlist(candidates, shortlist(candidates))
+  // A favorite that can't take anyone's place changes nothing.
+  spec without = usual_choice(candidates)
+  claim result == without or any candidate in candidates, at in 0..without.size {
+    candidate.id == favorite and could_replace(candidate, without, at)
+  }
+
+  // One that can is appointed, and the latest that it could replace isn't.
+  claim every candidate in candidates, at in 0..without.size {
+    if candidate.id == favorite and gives_way(candidate, without, at) {
+      has_swapped(result, without, candidate, at)
+    }
+  }
+
+  usual = usual_choice(candidates)
   stand_in = candidates.first_where(candidate => candidate.id == favorite) else return usual
   replaced = place_for(stand_in, usual) else return usual
 
   // Choosing again makes just this swap, unless it leaves another repeater that the rules forbid.
   swapped = usual.map(repeater => if repeater.id == replaced { stand_in.id } else { repeater.id })
-  choose_from_shortlist(candidates, Set.of(swapped))
+  listed = Set.of(swapped)
+  chosen = choose_from_shortlist(candidates, listed)
+  prove every at in 0..usual.size {
+    if gives_way(stand_in, usual, at) { has_swapped(chosen, usual, stand_in, at) }
+  } by {
+    swap_is_kept(candidates, usual, stand_in, at, listed, chosen)
+  }
+
+  chosen
+}
+
+fn usual_choice(candidates: [Candidate]) -> List<Candidate> {
+  choose_from_shortlist(candidates, shortlist(candidates))
 }
 
 // The repeater that gives way to `favorite`, if any does. One with a better source never does,
 // since sparing batteries outranks a favorite.
 fn place_for(favorite: Candidate, chosen: [Candidate]) -> Id? {
+  claim match result {
+    some(id) => any at in 0..chosen.size { chosen[at].id == id and gives_way(favorite, chosen, at) }
+    none => every at in 0..chosen.size { not could_replace(favorite, chosen, at) }
+  }
+
   var covered_anyway = homes_shared(chosen)
   covered_anyway.extend(favorite.reaches)
   replaceable = chosen.filter(repeater => {
@@ -69,8 +130,23 @@ fn place_for(favorite: Candidate, chosen: [Candidate]) -> Id? {
 
 // The homes that more than one repeater reaches.
 fn homes_shared(chosen: [Candidate]) -> Set<Id> {
+  claim every at in 0..chosen.size {
+    every home in chosen[at].reaches { result.has(home) != depends_on(home, chosen, at) }
+  }
+
   var reached = Set<Id>(), shared = Set<Id>()
-  for repeater in chosen {
+  for at, repeater in chosen {
+    invariant every home: Id {
+      reached.has(home) == any done in 0..at { chosen[done].reaches.has(home) }
+    }
+
+    invariant every home: Id {
+      shared.has(home) == any later in 0..at {
+        chosen[later].reaches.has(home)
+          and any earlier in 0..later { chosen[earlier].reaches.has(home) }
+      }
+    }
+
     shared.extend(repeater.reaches.filter(home => reached.has(home)))
     reached.extend(repeater.reaches)
   }
@@ -81,6 +157,8 @@ fn homes_shared(chosen: [Candidate]) -> Set<Id> {
 // The rules of `choose` hold whoever is on the shortlist. It only decides among equal sources, and
 // after that the lowest id goes last, since that's the most preferred place.
 fn choose_from_shortlist(candidates: [Candidate], listed: Set<Id>) -> List<Candidate> {
+  claim is_right_choice(result, candidates) and prefers_listed(result, candidates, listed)
+
   drop_redundant(
     candidates.sorted_by(
       candidate => (candidate.source.rank, Int(listed.has(candidate.id)), -candidate.id)
@@ -156,6 +234,12 @@ fn drop_redundant(candidates: [Candidate]) -> List<Candidate> {
     }
   }
 
+  claim every at in 0..result.size {
+    any home in result[at].reaches {
+      depends_on(home, result, at) and is_last_to_reach(home, result[at], candidates)
+    }
+  }
+
   last_chance = last_to_reach(candidates)
   var kept = List<Candidate>(), covered = Set<Id>()
   for at, candidate in candidates {
@@ -167,6 +251,7 @@ fn drop_redundant(candidates: [Candidate]) -> List<Candidate> {
           and last_chance[home] < at
           and depends_on(home, kept, index)
           and is_beyond_better(home, kept[index].source, candidates)
+          and is_last_to_reach(home, kept[index], candidates)
       }
     }
 
