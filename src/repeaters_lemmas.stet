@@ -67,7 +67,6 @@ proof fn swap_is_kept(
   require is_right_choice(chosen, candidates) and prefers_listed(chosen, candidates, listed)
   claim has_swapped(chosen, usual, favorite, at)
 
-  prove every a in candidates, b in candidates { a.id != b.id or a == b }
   prove every other in 0..usual.size { other == at or usual[other].id != usual[at].id }
   prove every repeater in chosen {
     if listed.has(repeater.id) { repeater == favorite or usual.has(repeater) }
@@ -86,6 +85,7 @@ proof fn swap_is_kept(
     prove every repeater in usual { repeater.source.rank >= rank or chosen.has(repeater) }
   }
 
+  // The induction starts below the worst source, and ends with the favorite's.
   prove are_listed_below(0, chosen, listed)
   prove are_listed_below(favorite.source.rank + 1, chosen, listed)
 }
