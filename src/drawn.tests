@@ -4,7 +4,7 @@ import ./links { Link }
 import ./model
 import ./scenario { Action, Event, Home, LinkChange, Scenario }
 import ./supply { Lifetime }
-import ./repeaters
+import ./repeaters { Id }
 
 // `file` and `options` are how the command is told of the rest.
 pub data Town { plan: Scenario, interval: Duration, low_at: Duration, file: Text, options: Text }
@@ -57,7 +57,7 @@ pub fn town(seed: u32, has_charges: Bool, has_favorites: Bool = false) -> Town {
 // A favorite seldom matters by chance, so half are given a rival that does the same job.
 fn add_favorites(edit plan: Scenario, edit rng: random.Rng) {
   for _ in 0..plan.homes.size {
-    var homes = List.filled_by(plan.homes.size, home => repeaters.Id(home))
+    var homes = List.filled_by(plan.homes.size, home => Id(home))
     rng.shuffle(edit homes)
     [home, favorite, rival, far, ..] = homes else return
     plan.homes[home].favorite = favorite
