@@ -23,3 +23,12 @@ awk 'BEGIN {
 # Each of the 97 messages reaches the 2,489 other radios that are on, with under half the repeats.
 grep -Eq '^Homes reached +241433 +241433$' report
 awk '/^Repeats  / { is_few = $2 * 2 < $3 } END { exit !is_few }' report
+
+# They still do when every home favors a neighbor, which changes some of the choices.
+awk 'BEGIN {
+  for (i = 0; i < 2500; i++) print "favorite h" i, "h" (i % 50 < 48 ? i + 2 : i - 2)
+}' >> town
+
+"$PROGRAM" town > report-with-favorites
+grep -Eq '^Homes reached +241433 +241433$' report-with-favorites
+if cmp -s report report-with-favorites; then exit 1; fi
