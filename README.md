@@ -45,6 +45,7 @@ longer to notice a change.
 |-|-|
 | `home NAME POWER` | A home, whose power is `backup`, `battery`, `unwilling` (never repeats) or `off` |
 | `charge NAME TIME` | Its battery lasts TIME while only listening. With no charge, it never runs down |
+| `favorite NAME OTHER` | NAME appoints OTHER in place of a repeater that's no better |
 | `link NAME OTHER...` | NAME and each OTHER hear each other |
 | `oneway NAME OTHER...` | Each OTHER hears NAME, but not the reverse |
 | `cut NAME OTHER...` | Neither hears the other |
@@ -54,6 +55,22 @@ longer to notice a change.
 | `at TIME link NAME OTHER...` | A link changes, and likewise with `oneway` or `cut` |
 | `at TIME wait` | Nothing happens, but the run goes on until then |
 | `# ...` | A comment |
+
+## Favorites
+
+A home first chooses its repeaters as usual. If its favorite could take the place of one of them,
+with the same homes covered, it appoints the favorite instead. Of several, the latest in the `home`
+lines gives way. Otherwise it keeps its usual choice, and returns to the favorite once it can.
+
+The rules that spare batteries, and that keep nobody on the list for nothing, come first:
+
+- A favorite on a battery never replaces a repeater with backup power, and one that's low never
+  replaces one that isn't.
+- If the favorite leaves another repeater with no homes of its own, that one goes too. So does one
+  that's left only with homes that neighbors with better power reach, and they take those over.
+
+A home has one favorite, which can't be itself, and a later line replaces it. It applies from before
+the clock starts and lasts the whole run, even if the home goes off or flat. There's no `at` form.
 
 ## Batteries
 
@@ -96,12 +113,23 @@ src/repeaters.stet). They're about the links as its neighbors' last greetings ga
 - A repeater that said it was low covers a home that neither the other repeaters nor any willing
   neighbor that isn't low does.
 
+Those hold whatever its favorite is. Two more are proved of the choice among its willing, two-way
+neighbors:
+
+- If the favorite could replace a repeater on the same kind of power (backup, battery or low), it's
+  chosen, and the latest such repeater isn't. Any other newcomer has better power than the favorite.
+- Otherwise the choice is just what it would be with no favorite.
+
+That the other repeaters all stay, wherever the rules above allow it, is only tested. So is that each
+radio is given its own home's favorite from the file, for the whole run.
+
 While a radio stays on, it repeats a message at most once, never its own, only while it's willing,
 and only for a two-way neighbor that appointed it. A change of power leaves all that it knows.
 
 ### Proved of the network
 
-These are about the real links, in a neighborhood of any size (src/network.stet).
+These are about the real links, in a neighborhood of any size and with any favorites
+(src/network.stet).
 
 - **The radios catch up.** Whatever they believed before, six rounds of greetings in the order of
   the `home` lines, with no change meanwhile, leave every home two hops away covered by a repeater
@@ -143,13 +171,14 @@ run under flooding are only tested.
 ### Only tested
 
 Drawn files of up to ten homes are played through the command, with several intervals, and with and
-without charges. Each report is checked against the real links, and against a plain replay of every
-greeting and battery (src/audit.tests):
+without charges and favorites. Each report is checked against the real links, and against a plain
+replay of every greeting and battery (src/audit.tests):
 
 - the repeaters at the start, and after every greeting, with the time of each change
 - that six intervals after the last change, the repeaters are right for the real links, with none
   to spare, backup power preferred and low batteries spared, and a message reaches everyone that it
   should, however lately a battery ran low
+- that no favorite is passed over for a repeater on the same kind of power that it could replace
 - when each battery runs low or goes flat, and each row of the table of batteries
 - who repeated each message and for whom, who missed it and why, and its airtime and flooding's
 - every total, the greetings' airtime included
@@ -159,12 +188,13 @@ the radios are still catching up (src/network.tests):
 
 - A link that has only been one-way doesn't count, even if it reverses once.
 - If links and radios have only been added since they last caught up, a message still reaches each
-  home that had a two-way path through willing radios then. That holds if batteries turn low too.
+  home that had a two-way path through willing radios then. That holds if batteries turn low too,
+  and with favorites.
 
 Mistakes in the file, the report's layout and the exit codes are tested on examples, and
 test/lost-output.sh writes to a full disk. test/large.sh runs 2,500 homes for a year, which takes 5
-to 8 seconds. Very dense neighborhoods are slower: 500 homes that each hear 250 took 20 to 30
-seconds for 20 messages.
+to 10 seconds, and again with a favorite for each. Very dense neighborhoods are slower: 500 homes
+that each hear 250 took 20 to 30 seconds for 20 messages.
 
 test/large-batteries.sh drains the 2,500 homes' batteries for thirty years, in about 4 seconds. Each
 battery that runs low or flat costs a few rounds of everyone's greetings, as any other change does.
