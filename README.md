@@ -102,7 +102,8 @@ tested.
 ### Proved of each radio
 
 These hold of every greeting that a radio makes, whatever it has heard (src/radio.stet and
-src/repeaters.stet). They're about the links as its neighbors' last greetings gave them.
+src/repeaters.stet). They're about the links as its neighbors' last greetings gave them. After a
+change, those can be wrong for up to six rounds of greetings, and a message can miss homes meanwhile.
 
 - Its repeaters cover every home two hops away that a willing neighbor reaches.
 - Only two-way links count toward that, on both hops. Each repeater is a willing, two-way neighbor,
@@ -113,18 +114,19 @@ src/repeaters.stet). They're about the links as its neighbors' last greetings ga
 - A repeater that said it was low covers a home that neither the other repeaters nor any willing
   neighbor that isn't low does.
 
-Those hold whatever its favorite is. Two more are proved of the choice among its willing, two-way
-neighbors:
+Those hold whatever its favorite is. Two more are proved of choosing repeaters with a favorite:
 
 - If the favorite could replace a repeater on the same kind of power (backup, battery or low), it's
-  chosen, and the latest such repeater isn't. Any other newcomer has better power than the favorite.
+  chosen. Of the repeaters that it could replace, the latest in the `home` lines goes. Anyone else
+  who joins the list has better power than the favorite.
 - Otherwise the choice is just what it would be with no favorite.
 
-That the other repeaters all stay, wherever the rules above allow it, is only tested. So is that each
-radio is given its own home's favorite from the file, for the whole run.
+It's only tested that each greeting's choice is made with that home's favorite, and that the other
+repeaters stay wherever the rules above allow it.
 
 While a radio stays on, it repeats a message at most once, never its own, only while it's willing,
-and only for a two-way neighbor that appointed it. A change of power leaves all that it knows.
+and only for a two-way neighbor that appointed it. It forgets nothing when its power changes, unless
+it goes off.
 
 ### Proved of the network
 
@@ -135,25 +137,29 @@ These are about the real links, in a neighborhood of any size and with any favor
   the `home` lines, with no change meanwhile, leave every home two hops away covered by a repeater
   that knows of its appointment. So they have caught up when the clock starts. That they have again
   six intervals after each later change is only tested.
-- **Turning low undoes none of that.** A battery that runs low changes nothing in the network. After
-  those six rounds, each further turn to greet and each message leaves the radios caught up,
-  whichever of them say that they're low. So no home on a two-way path loses a message to it.
 - **A message then gets through.** Once they have caught up, it reaches every home that's joined to
   its sender by two-way links through willing radios.
-- **No message takes more airtime than flooding it,** even before they have caught up. In both, a
-  radio transmits at most once, a repeater is willing and has heard the message, and the homes
-  reached are just those that hear a transmission. In flooding, every willing one of them repeats.
-  The size of a transmission, and the totals, are only tested.
+- **A battery that turns low costs those homes no message,** even while its neighbors change their
+  repeaters to spare it. That's proved from the end of those six rounds until the next change of a
+  link or of a radio's power, which includes going flat. Soon after a failure it doesn't always
+  hold: a low repeater can be dropped for one that has just gone off.
+- **No message takes more airtime than flooding it** through the same radios, even before they have
+  caught up. That leaves out the greetings, which can make the total more than flooding's. The size
+  of a transmission, and the totals, are only tested.
+- **Repeaters and flooding are measured alike.** In both, a radio transmits a message at most
+  once, and only repeats it if it's willing and has heard it. The homes reached are just those that
+  hear a transmission. In flooding, every willing one of them repeats.
 
 ### Proved of the batteries
 
 These are in src/supplies.stet and src/simulation.stet.
 
-- **A radio loses just what it spends.** At each turn to greet and each event, a radio that's on its
-  battery has lost the time that has passed and a second for each byte that it transmitted, or else
-  all that it had. Any other keeps its charge, unless it's given a new one. Rounds that are counted
-  without being played take just as much for the bytes that they're given, and take no battery low
-  or flat. That they're given the right bytes is only tested, and so is the size of a greeting.
+- **A radio loses just what it spends.** On its battery, it loses the time that passes and a second
+  for each byte that it transmits, down to zero. Otherwise it keeps its charge, unless it's given a
+  new one.
+- **Quiet rounds are paid for too.** To save time, the command counts rounds in which nothing changes
+  without playing them. They take charge at those same rates, and no battery runs low or flat in
+  them. That the right number of bytes is counted for each greeting is only tested.
 - **A flat radio is off,** so it neither transmits nor hears, and every other radio is as it was set.
 
 The charges at the start, the times and order of `runs low` and `goes flat`, and the table with its
@@ -161,12 +167,15 @@ run under flooding are only tested.
 
 ### Proved of the command
 
-- Turns to greet go to each radio in order, spaced evenly over the interval with no drift, and an
-  appointment gets the time of its radio's turn. Each event comes after the turns that are due
-  before it, and before the rest. Putting the file's events in order is only tested, and so is that
-  it changes nothing to count quiet rounds without playing them.
-- Apart from `--help`, it only exits with 0 if it has printed the whole report, and it returns 3 if
-  writing fails. What the report says is only tested.
+- The radios greet in order, spaced evenly over the interval with no drift, and an appointment gets
+  the time of its radio's greeting. An event comes after the greetings that are due before it, and
+  before the rest.
+- Apart from `--help`, it only exits with 0 if it has printed the whole report. It exits with 3 if
+  writing fails, other than by a closed pipe.
+
+The rest is only tested: that a good file is accepted and read correctly, that every event in it is
+carried out in order, that counting quiet rounds gives the same result as playing them, and all that
+the report says, including its lists of repeaters.
 
 ### Only tested
 
