@@ -1,6 +1,6 @@
 // A plain version of what the radios know. It plays every greeting, and forgets a neighbor by when
 // it was last heard, so it shares neither the code's ages nor its skipping of quiet rounds.
-import ./model { World }
+import ./model { Kinds, World }
 import ./radio { Power }
 import ./repeaters { Id }
 
@@ -61,12 +61,16 @@ fn Beliefs.is_two_way(self, home: Id, other: Id) -> Bool {
 // the greeting lists.
 pub fn Beliefs.greet(edit self, world: World, turn: Int, home: Id, chosen: [Id]) -> Int {
   @heard[home].retain((_, said) => turn - said.turn < 3 * world.powers.size)
-  backups = @heard[home].keys().filter(other => @heard[home][other].power == :backup)
+  kinds = Kinds {
+    backups: @heard[home].filter((_, said) => said.power == :backup).keys(),
+    low: @heard[home].filter((_, said) => said.is_low).keys(),
+    silent: @heard[home].filter((_, said) => said.turn < @own[home].turn).keys(),
+  }
+
   model.expect_right_choice(
     chosen,
     world.homes(),
-    backups,
-    @heard[home].keys().filter(other => @heard[home][other].is_low),
+    kinds,
     world.favorites.get(home),
     repeaters => @covered(world, home, repeaters),
   )

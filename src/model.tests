@@ -127,46 +127,53 @@ pub fn World.joined_through(self, relays: [Id], sender: Id, is_hop: fn(Id, Id) -
   joined
 }
 
-// Checks rules 1 to 4 and 10, that the favorite is chosen if it could replace a repeater on the
-// same power, and that otherwise the earlier home wins a tie. `covered` gives the homes that some
+// Checks rules 1 to 4, 10 and 14, that the favorite is chosen if it could replace a repeater of the
+// same kind, and that otherwise the earlier home wins a tie. `covered` gives the homes that some
 // repeaters would cover, in order.
 pub fn expect_right_choice(
   chosen: [Id],
   homes: [Id],
-  backups: [Id],
-  low: [Id],
+  kinds: Kinds,
   favorite: Id?,
   covered: fn([Id]) -> List<Id>,
 ) {
   expect covered(chosen) == covered(homes)
-  not_low = homes.filter(home => not low.has(home))
+  not_silent = homes.filter(home => not kinds.silent.has(home))
+  backups = not_silent.filter(home => kinds.backups.has(home))
+  not_low = not_silent.filter(home => not kinds.low.has(home))
   for repeater in chosen {
     others = chosen.filter(other => other != repeater)
     expect covered(others) != covered(chosen)
     expect backups.has(repeater) or covered(others + backups) != covered(chosen)
-    expect not low.has(repeater) or covered(others + not_low) != covered(chosen)
+    expect not kinds.low.has(repeater) or covered(others + not_low) != covered(chosen)
+    expect not kinds.silent.has(repeater) or covered(others + not_silent) != covered(chosen)
     if favorite is some(wanted) and wanted != repeater {
-      expect backups.has(wanted) != backups.has(repeater)
-        or low.has(wanted) != low.has(repeater)
-        or covered(others + [wanted]) != covered(chosen)
+      expect not kinds.are_same(wanted, repeater) or covered(others + [wanted]) != covered(chosen)
     }
 
     expect repeater == favorite or not homes.any(earlier => {
       earlier < repeater
-        and backups.has(earlier) == backups.has(repeater)
-        and low.has(earlier) == low.has(repeater)
+        and kinds.are_same(earlier, repeater)
         and covered([earlier]) == covered([repeater])
     })
   }
 }
 
-pub fn World.expect_right_repeaters(self, home: Id, chosen: [Id]) {
+// What a radio goes by in choosing among its neighbors.
+pub data Kinds { backups: List<Id>, low: List<Id>, silent: List<Id> }
+
+// Silent neighbors are one kind, whatever their power.
+fn Kinds.are_same(self, a: Id, b: Id) -> Bool {
+  if @silent.has(a) or @silent.has(b) { return @silent.has(a) and @silent.has(b) }
+  @backups.has(a) == @backups.has(b) and @low.has(a) == @low.has(b)
+}
+
+pub fn World.expect_right_repeaters(self, home: Id, chosen: [Id], silent: [Id] = []) {
   backups = @homes().filter(other => @powers[other] == :backup)
   expect_right_choice(
     chosen,
     @homes(),
-    backups,
-    @low,
+    Kinds { backups, low: @low, silent },
     @favorites.get(home),
     repeaters => @covered(home, repeaters),
   )

@@ -20,20 +20,46 @@ fn stir(edit world: World, edit network: Network, edit rng: random.Rng) {
 }
 
 // The radios take their turns in a new order each round, as if their clocks drifted.
-fn settle(edit network: Network, edit rng: random.Rng) -> List<List<Id>> {
-  var order = homes(), appointed = List<List<Id>>()
+fn draw_rounds(edit rng: random.Rng) -> List<List<Id>> {
+  var order = homes(), rounds = List<List<Id>>()
   for _ in 0..rounds_to_settle {
     rng.shuffle(edit order)
-    appointed = greet_all(edit network, order)
+    rounds.push(order)
   }
 
+  rounds
+}
+
+fn play(edit network: Network, rounds: [List<Id>]) -> List<List<Id>> {
+  var appointed = List<List<Id>>()
+  for order in rounds { appointed = greet_all(edit network, order) }
   appointed
+}
+
+fn settle(edit network: Network, edit rng: random.Rng) -> List<List<Id>> {
+  play(edit network, draw_rounds(edit rng))
+}
+
+// When the order changes, a neighbor that works is silent if it had no turn between a radio's last
+// two.
+fn expect_right_after(rounds: [List<Id>], world: World, appointed: [List<Id>]) {
+  for home, chosen in appointed {
+    gaps = rounds.join([]).split_where(greeter => greeter == home).map(gap => copy gap)
+    silent = homes().filter(other => not gaps[gaps.size - 2].has(other))
+    world.expect_right_repeaters(home, chosen, silent)
+  }
 }
 
 test "six rounds after any changes, the repeaters are right for the real links" (seed: u32) {
   var rng = random.new(seed), world = World.new(), network = Network.new(model.home_count)
   stir(edit world, edit network, edit rng)
-  for home, chosen in settle(edit network, edit rng) { world.expect_right_repeaters(home, chosen) }
+  rounds = draw_rounds(edit rng)
+  expect_right_after(rounds, world, play(edit network, rounds))
+
+  // In a steady order, nobody that works is silent.
+  for home, chosen in play(edit network, rounds.last_items(1)) {
+    world.expect_right_repeaters(home, chosen)
+  }
 }
 
 // 0 reaches 3 through 1, which has backup power, or else through 2.
@@ -194,13 +220,14 @@ fn stir_with_favorites(edit world: World, edit network: Network, edit rng: rando
 test "a favorite keeps the rules, and only changes its own home's choice" (seed: u32) {
   var rng = random.new(seed), world = World.new(), network = Network.new(model.home_count)
   stir_with_favorites(edit world, edit network, edit rng)
-  with_all = settle(edit network, edit rng)
-  for home, chosen in with_all { world.expect_right_repeaters(home, chosen) }
+  rounds = draw_rounds(edit rng)
+  with_all = play(edit network, rounds)
+  expect_right_after(rounds, world, with_all)
 
   network.favorites.retain((home, _) => home % 2 == 0)
-  with_half = settle(edit network, edit rng)
+  with_half = play(edit network, rounds)
   network.favorites.clear()
-  for home, usual in settle(edit network, edit rng) {
+  for home, usual in play(edit network, rounds) {
     expect with_half[home] == if home % 2 == 0 { with_all[home] } else { usual }
   }
 }
@@ -209,6 +236,27 @@ test "favorites cost nobody a message, even as batteries turn low and links are 
   var rng = random.new(seed), world = World.new(), network = Network.new(model.home_count)
   stir_with_favorites(edit world, edit network, edit rng)
   expect_no_loss_as_batteries_turn_low(edit world, edit network, edit rng)
+}
+
+test "once a failed radio has missed a greeting, nobody relies on it who needn't" (seed: u32) {
+  var rng = random.new(seed), world = World.new(), network = Network.new(model.home_count)
+  stir_with_favorites(edit world, edit network, edit rng)
+  _ = network.catch_up(Set())
+  failed: Id = rng.below(model.home_count)
+  through_failed = homes().map(home => world.covered(home, [failed]))
+  world.powers[failed] = none
+  network.set_power(failed, none)
+
+  var low = Set<Id>()
+  for turn in 0..rounds_to_settle * model.home_count {
+    home = Id(turn % model.home_count)
+    if rng.below(3) == 0 { low.add(home) }
+    if network.greet(home, low.has(home)) is none or turn < failed { continue }
+    within_reach = Set.of(world.covered(home, homes()))
+    if within_reach.has_all(Set.of(through_failed[home])) {
+      expect network.send(home).reached.has_all(within_reach)
+    }
+  }
 }
 
 test "even with stale beliefs, only radios that flooding would use repeat, once each" (seed: u32) {

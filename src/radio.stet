@@ -89,12 +89,24 @@ spec fn Radio.depends_on(self, home: Id, appointed: [Id], at: Int) -> Bool {
   every other in 0..appointed.size { @covers(appointed[other], home) == (other == at) }
 }
 
+// Says, as a radio greets, that it has heard no greeting from `other` since its own previous one.
+// By then, the age counts the greeting that it's making.
+spec fn Radio.is_silent(self, other: Id) -> Bool {
+  @neighbors.get(other) is some(neighbor) and neighbor.age >= 2
+}
+
+spec fn Radio.is_beyond_all_but_silent(self, home: Id) -> Bool {
+  every other: Id { @is_silent(other) or not @covers(other, home) }
+}
+
 spec fn Radio.has_backup(self, other: Id) -> Bool {
   @neighbors.get(other) is some(neighbor) and neighbor.greeting.power == :backup
 }
 
 spec fn Radio.is_beyond_backup(self, home: Id) -> Bool {
-  every other: Id { not (@has_backup(other) and @covers(other, home)) }
+  every other: Id {
+    @is_silent(other) or not (@has_backup(other) and @covers(other, home))
+  }
 }
 
 spec fn Radio.is_low(self, other: Id) -> Bool {
@@ -102,7 +114,9 @@ spec fn Radio.is_low(self, other: Id) -> Bool {
 }
 
 spec fn Radio.is_beyond_all_but_low(self, home: Id) -> Bool {
-  every other: Id { @is_low(other) or not @covers(other, home) }
+  every other: Id {
+    @is_silent(other) or @is_low(other) or not @covers(other, home)
+  }
 }
 
 // Says that `greeting` passes on what this radio knows, and has repeaters that cover what they can.
@@ -142,6 +156,9 @@ pub fn Radio.greet(edit self, is_low: Bool = false, favorite: Id? = none) -> Gre
       and neighbor.age == (old @neighbors)[other].age + 1
   }
 
+  // The silent neighbors are just those that it hasn't heard since it last greeted.
+  claim every other, _ in @neighbors { @is_silent(other) == ((old @neighbors)[other].age > 0) }
+
   claim result == @greeting(is_low, favorite) and result.is_low == is_low
   claim @could_say(result)
 
@@ -180,17 +197,24 @@ fn Radio.greeting(self, is_low: Bool, favorite: Id?) -> Greeting {
     any home: Id { @depends_on(home, result.repeaters, at) }
   }
 
-  // If it's on a battery, one such home is beyond every neighbor with backup power, too.
+  // If it's on a battery, one such home is beyond all with backup power that aren't silent, too.
   claim every at in 0..result.repeaters.size {
     @has_backup(result.repeaters[at]) or any home: Id {
       @depends_on(home, result.repeaters, at) and @is_beyond_backup(home)
     }
   }
 
-  // If its battery is low, one such home is beyond every willing neighbor that isn't low.
+  // If its battery is low, one such home is beyond every willing neighbor that isn't low or silent.
   claim every at in 0..result.repeaters.size {
     not @is_low(result.repeaters[at]) or any home: Id {
       @depends_on(home, result.repeaters, at) and @is_beyond_all_but_low(home)
+    }
+  }
+
+  // If it's silent, one such home is beyond every willing neighbor that isn't.
+  claim every at in 0..result.repeaters.size {
+    not @is_silent(result.repeaters[at]) or any home: Id {
+      @depends_on(home, result.repeaters, at) and @is_beyond_all_but_silent(home)
     }
   }
 
