@@ -18,7 +18,7 @@
 2. A one-way link never counts as coverage, on the first hop or on the second.
 3. Nobody stays on my list if the same homes would be covered without them.
 4. A radio on a battery is only appointed for a home that neither my other repeaters nor any
-   neighbor with backup power reaches.
+   neighbor that has backup power and isn't silent reaches.
 5. My radio repeats a message at most once, only when it's asked to, and never if I'm unwilling.
 6. Once the radios have caught up with the last change, a message reaches every home that's joined
    to its sender by two-way links through willing radios.
@@ -28,30 +28,35 @@
    greetings cost.
 9. A radio loses exactly the charge that it spends, and a flat one neither transmits nor hears.
 10. A low radio is only appointed for a home that neither my other repeaters nor any willing
-    neighbor that isn't low reaches.
+    neighbor that's neither low nor silent reaches.
 11. A battery turning low never costs the homes of rule 6 a message, even while the radios catch up
-    with it. A home that only overhears a repeater, on a one-way link, isn't promised its messages.
+    with it. That isn't promised while they catch up with a failure. A home that only overhears a
+    repeater, on a one-way link, isn't promised its messages.
 12. A favorite only affects its own home's choice. A file without favorites prints what it would if
     there were no such line, and as quickly.
 13. Once the radios have caught up, a favorite never costs the homes of rule 6 a message.
+14. A silent neighbor is only appointed for a home that neither my other repeaters nor any willing
+    neighbor that isn't silent reaches. Such a home is still covered. A neighbor is silent if I
+    remember it, but have heard no greeting from it since my own previous greeting.
 
 ## Other rules
 
 - A radio only learns of a change from greetings. So the rules on its repeaters are about what it
   knows, which catches up with the real links and batteries within six rounds. A message that's sent
   before then can miss homes, and the report says so. Until then a link that has just turned one-way
-  can still count, and so can one that has reversed twice or more. A neighbor that's spared for its
-  low battery can be replaced by one that has just failed.
+  can still count, and so can one that has reversed twice or more. A neighbor that has just failed
+  can be appointed until it misses a greeting.
 - Each home says itself whether it's willing. A radio that's set to `unwilling` sends and receives,
   but never repeats, even in the flooding that we compare with.
-- Neighbors prefer backup power, then batteries, then low batteries. That comes before the length of
-  the list: two homes with backup power are chosen over one on a battery that covers the same homes.
+- A radio prefers backup power, then batteries, then low batteries, and last silent neighbors, which
+  are one kind whatever their power. That comes before the length of the list: two homes with backup
+  power are chosen over one on a battery that covers the same homes.
 - The radios have been on before the clock starts, so they have their repeaters at 0s. Those early
   greetings aren't counted as airtime.
 - The radios greet in the order of the `home` lines, spaced evenly over the interval. An earlier
   home also wins a tie between equally good repeaters, unless the other is the favorite.
-- A radio first chooses as if it had no favorite. Its favorite then takes the place of a repeater on
-  the same kind of power (backup, battery or low battery), if the same homes would be covered. Of
+- A radio first chooses as if it had no favorite. Its favorite then takes the place of a repeater of
+  the same kind (backup, battery, low battery or silent), if the same homes would be covered. Of
   several such repeaters, the latest in the `home` lines gives way.
 - A favorite is the household's setting, so a radio doesn't forget it when it goes off or flat.
 - Times are kept to the microsecond, and the report rounds them down to whole seconds.

@@ -90,7 +90,7 @@ a new charge or backup power. Part of what examples/batteries.txt prints:
     ...
     Battery  Repeats  At the end       With flooding
     Bo       1        flat at 1:14:28  flat at 1:18:12
-    Cy       2        7:27:11 left     7:28:59 left
+    Cy       3        7:27:11 left     7:28:59 left
 
 The last column plays the same file again, with no greetings and every willing radio repeating.
 

@@ -44,7 +44,7 @@ const street_report = """
              missed by Ed (radio is off)
              missed by Di (the radios hadn't caught up with a change)
              2 homes reached in 0.3s; flooding: 3 homes reached in 0.7s
-  0:18:00  Di appoints Cy (was Bo)
+  0:08:00  Di appoints Cy (was Bo)
   0:25:00  Ada appoints Cy (was Bo)
   0:40:00  Ada sends "Bring a bottle"
              repeated by Cy (for Ada)
@@ -594,7 +594,7 @@ test "a home does without a favorite that's off, and returns to it" with scenari
     Di    battery  Bo
 
     0:10:00  Cy goes off
-    0:25:00  Ada appoints Bo (was Cy)
+    0:15:00  Ada appoints Bo (was Cy)
     0:26:15  Bo appoints nobody (was Ada)
     0:45:00  Ada sends "without Cy"
                repeated by Bo (for Ada)
@@ -654,8 +654,8 @@ test "a home keeps its favorite after going flat or off" with scenarios {
                repeated by Cy (for Ada)
                3 homes reached in 0.3s; flooding: 3 homes reached in 0.5s
     1:25:00  Ada goes off
-    1:36:15  Bo appoints Di (was Ada)
-    1:37:30  Cy appoints Di (was Ada)
+    1:26:15  Bo appoints Di (was Ada)
+    1:27:30  Cy appoints Di (was Ada)
     1:38:45  Di appoints nobody (was Bo)
     2:00:00  Ada is on a battery
     2:08:45  Di appoints Bo (was nobody)
@@ -902,7 +902,7 @@ test "the example with batteries prints what README.md shows" with scenarios {
     expect output.contains("""
       Battery  Repeats  At the end       With flooding
       Bo       1        flat at 1:14:28  flat at 1:18:12
-      Cy       2        7:27:11 left     7:28:59 left
+      Cy       3        7:27:11 left     7:28:59 left
       """)
   })
 }

@@ -26,11 +26,6 @@ pub fn Greeting.lists(self, home: Id) -> Bool { @one_way.has(home) or @answers(h
 // Whether the sender has heard a greeting in which `home` listed it.
 pub fn Greeting.answers(self, home: Id) -> Bool { @unconfirmed.has(home) or @two_way.has(home) }
 
-// What the sender would repeat on, if it's willing.
-fn Greeting.source(self) -> Source {
-  if @power == :backup { :backup } else if @is_low { :low_battery } else { :battery }
-}
-
 // Tells one message from another. Every copy of a message has the same one.
 pub type MessageId = Size
 
@@ -38,6 +33,14 @@ pub data Neighbor {
   greeting: Frozen<Greeting>,
   age: Size,                // the times that this radio has greeted since it heard `greeting`
   is_behind: Bool = false,  // This radio has offered to reach more homes since then.
+}
+
+// What it would repeat on, if it's willing. This is asked as a radio greets, when those that it has
+// heard since its previous greeting have an age of 1.
+fn Neighbor.source(self) -> Source {
+  if @age > 1 { return :silent }
+  if @greeting.power == :backup { return :backup }
+  if @greeting.is_low { :low_battery } else { :battery }
 }
 
 pub type Radio {
@@ -254,6 +257,10 @@ fn Radio.greeting(self, is_low: Bool, favorite: Id?) -> Greeting {
     if repeaters.is_beyond_better(home, :low_battery, candidates) { @is_beyond_all_but_low(home) }
   }
 
+  prove every home: Id {
+    if repeaters.is_beyond_better(home, :silent, candidates) { @is_beyond_all_but_silent(home) }
+  }
+
   prove every at in 0..chosen.size, home: Id {
     if repeaters.depends_on(home, chosen, at) { @depends_on(home, appointed, at) }
   }
@@ -313,8 +320,10 @@ fn Radio.answers_me(self, other: Id) -> Bool {
 spec fn Radio.is_described_by(self, candidate: Candidate) -> Bool {
   @is_two_way(candidate.id)
     and @neighbors[candidate.id].greeting.power != :unwilling
-    and (candidate.source == :backup) == @has_backup(candidate.id)
-    and (candidate.source == :low_battery) == @is_low(candidate.id)
+    and (candidate.source == :silent) == @is_silent(candidate.id)
+    and (candidate.source == :silent
+      or ((candidate.source == :backup) == @has_backup(candidate.id)
+        and (candidate.source == :low_battery) == @is_low(candidate.id)))
     and every home: Id { candidate.reaches.has(home) == @covers(candidate.id, home) }
 }
 
@@ -329,11 +338,11 @@ fn Radio.candidates(self, two_way: [Id]) -> List<Candidate> {
 
   nearby = Set.of(two_way)
   two_way.filter(id => @neighbors[id].greeting.power != :unwilling).map(id => {
-    greeting = @neighbors[id].greeting
+    neighbor = @neighbors[id]
     Candidate {
       id,
-      source: greeting.source(),
-      reaches: greeting.two_way.filter(home => home != @id and not nearby.has(home)),
+      source: neighbor.source(),
+      reaches: neighbor.greeting.two_way.filter(home => home != @id and not nearby.has(home)),
     }
   })
 }

@@ -94,12 +94,43 @@ test "a favorite is passed over if it's unwilling or low, or either hop is one-w
   expect radio.greet(favorite: 2).repeaters == [1]
 }
 
-test "a repeater is replaced when it has missed three greetings" {
+test "a repeater is replaced when it has missed one greeting, and forgotten after three" {
   var radio = radio_that_heard([from(1, :backup, [me, 5])])
   for missed in 0..=3 {
     radio.hear_greeting(Frozen.of(from(2, :battery, [me, 5])))
+    greeting = radio.greet()
+    expect greeting.repeaters == if missed < 1 { [1] } else { [2] }
+    expect greeting.two_way == if missed < 3 { [1, 2] } else { [2] }
+  }
+}
+
+test "a silent neighbor that's the only way to a home is kept until it's forgotten" {
+  var radio = radio_that_heard([from(1, :battery, [me, 5, 6])])
+  for missed in 0..=3 {
+    radio.hear_greeting(Frozen.of(from(2, :backup, [me, 5])))
     expect radio.greet().repeaters == if missed < 3 { [1] } else { [2] }
   }
+}
+
+test "silent neighbors are one kind, whatever their power" {
+  first = each(from_low(1, [me, 5]), from(1, :battery, [me, 5]), from(1, :backup, [me, 5]))
+  second = each(from_low(2, [me, 5]), from(2, :battery, [me, 5]), from(2, :backup, [me, 5]))
+  var radio = radio_that_heard([first, second])
+  _ = radio.greet()
+  expect radio.greet().repeaters == [1]
+  expect radio.greet(favorite: 2).repeaters == [2]
+}
+
+test "a silent favorite comes after a low battery, until it's heard again" {
+  favorite = from(2, :backup, [me, 5])
+  var radio = radio_that_heard([favorite])
+  _ = radio.greet()
+  radio.hear_greeting(Frozen.of(from_low(1, [me, 5])))
+  expect radio.greet(favorite: 2).repeaters == [1]
+
+  radio.hear_greeting(Frozen.of(from_low(1, [me, 5])))
+  radio.hear_greeting(Frozen.of(favorite))
+  expect radio.greet(favorite: 2).repeaters == [2]
 }
 
 fn appointing_me(sender: Id) -> Greeting {

@@ -4,11 +4,13 @@ part repeaters_lemmas
 // A radio's number, which is also its home's.
 pub type Id = Size
 
-// What a neighbor would repeat on. The higher its rank, the more it's preferred.
+// What a neighbor would repeat on, from the least preferred to the most. One that's silent may have
+// no power at all, whatever it last said.
 pub table Source | rank: Int {
-  low_battery    | 0
-  battery        | 1
-  backup         | 2
+  silent         | 0
+  low_battery    | 1
+  battery        | 2
+  backup         | 3
 }
 
 // A neighbor that could repeat, and the homes two hops away that it would reach.
@@ -169,20 +171,16 @@ fn choose_from_shortlist(candidates: [Candidate], listed: Set<Id>) -> List<Candi
 // Guesses at a small cover, since finding the smallest takes exponential time. The worst source
 // comes first, for the homes that only it reaches, so that a better one is only asked for the rest.
 fn shortlist(candidates: [Candidate]) -> Set<Id> {
-  backups = candidates.filter(candidate => candidate.source == :backup)
-  batteries = candidates.filter(candidate => candidate.source == :battery)
-  low = candidates.filter(candidate => candidate.source == :low_battery)
-  var for_backups = homes_reached(backups), for_batteries = homes_reached(batteries)
-  for_batteries.remove_all(for_backups)
-  var needed = List<Candidate>()
-  if not low.is_empty() {
-    needed = greedy_cover(low, homes_reached(low).difference(for_backups.union(for_batteries)))
-    for_batteries.remove_all(homes_reached(needed))
+  by_source = Source.all.map(source => candidates.filter(candidate => candidate.source == source))
+  var homes_by_source = by_source.map(homes_reached), needed = List<Candidate>()
+  for peers in by_source {
+    var homes = homes_by_source.remove(0)
+    for reached_by_better in homes_by_source { homes.remove_all(reached_by_better) }
+    if homes.is_empty() { continue }
+    homes.remove_all(homes_reached(needed))
+    needed.append(greedy_cover(peers, homes))
   }
 
-  needed.append(greedy_cover(batteries, for_batteries))
-  for_backups.remove_all(homes_reached(needed))
-  needed.append(greedy_cover(backups, for_backups))
   Set.of(needed.map(candidate => candidate.id))
 }
 

@@ -185,10 +185,10 @@ test "a repeater is spared if better power reaches the homes that the favorite l
 
 // Most of them share a source, so that they can stand in for each other.
 fn draw_candidates(edit rng: random.Rng) -> List<Candidate> {
-  common = Source.all[rng.below(3)]
+  common = Source.all[rng.below(Source.all.size)]
   List.filled_by(10, id => Candidate {
     id,
-    source: if rng.below(4) == 0 { Source.all[rng.below(3)] } else { common },
+    source: if rng.below(4) == 0 { Source.all[rng.below(Source.all.size)] } else { common },
     reaches: Set.of(List.filled_by(rng.below(7), _ => Id(10 + rng.below(10)))).keys(),
   })
 }
@@ -232,7 +232,7 @@ fn covers_all(chosen: [Id], candidates: [Candidate]) -> Bool {
   union_of(candidates.filter(candidate => chosen.has(candidate.id))) == union_of(candidates)
 }
 
-// Rules 1, 3, 4 and 10, where each candidate's id is its position.
+// Rules 1, 3, 4, 10 and 14, where each candidate's id is its position.
 fn keeps_rules(chosen: [Id], candidates: [Candidate]) -> Bool {
   covers_all(chosen, candidates) and chosen.all(id => {
     better = candidates.filter(other => other.source.rank > candidates[id].source.rank)

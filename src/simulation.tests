@@ -34,11 +34,11 @@ test "a radio that's off sends nothing" {
     == :not_sent(0, "hi")
 }
 
-test "a failed repeater is replaced after it has missed its greetings at 5m, 9m and 13m" {
+test "a failed repeater is replaced after missing its greeting at 5m, and forgotten after 13m" {
   expect run_diamond("at 2m set Bo off\nat 1h wait").entries == [
     Entry { time: 2m, happening: :power_set(1, none) },
-    Entry { time: 15m, happening: :appointed(3, [2], [1]) },
-    Entry { time: 16m, happening: :appointed(0, [2], [1]) },
+    Entry { time: 7m, happening: :appointed(3, [2], [1]) },
+    Entry { time: 8m, happening: :appointed(0, [2], [1]) },
     Entry { time: 18m, happening: :appointed(2, [], [0]) },  // Cy only needed Ada to reach Bo.
   ]
 }
@@ -122,7 +122,7 @@ test "time can pass with no homes" {
 test "a change after thousands of quiet years is noticed as usual" {
   history = run_diamond("at 30000y2m set Bo off\nat 30000y1h wait")
   expect history.entries[2]
-    == Entry { time: 30000 * 365 * 24h + 16m, happening: :appointed(0, [2], [1]) }
+    == Entry { time: 30000 * 365 * 24h + 8m, happening: :appointed(0, [2], [1]) }
 }
 
 // When each battery ran low or flat.
