@@ -16,8 +16,10 @@ pub fn check(town: Town, report: Str) {
     audit.check_notices()
   }
 
-  audit.check_batteries(meters.after_flooding(town.plan, town.low_at))
+  (flooded, reached) = meters.after_flooding(town.plan, town.low_at)
+  audit.check_batteries(flooded)
   audit.check_totals()
+  audit.check_flooding_from_start(reached)
   expect audit.lines == []
 }
 
@@ -256,9 +258,18 @@ fn Audit.check_totals(edit self) {
   @expect_line("All airtime {airtime(@greeting_bytes + ours.bytes)} {airtime(flooding.bytes)}")
 }
 
-fn cost_text(cost: Cost) -> Text {
-  homes = if cost.reached == 1 { "home" } else { "homes" }
-  "{cost.reached} {homes} reached in {airtime(cost.bytes)}"
+// What flooding would really have reached is in the totals, or else on a line of its own.
+fn Audit.check_flooding_from_start(edit self, reached: Int) {
+  if reached == @by_flooding.reached { return }
+  @expect_line(
+    "Flooding from the start: {reach_text(reached)}, as batteries go flat at other times"
+  )
+}
+
+fn cost_text(cost: Cost) -> Text { "{reach_text(cost.reached)} in {airtime(cost.bytes)}" }
+
+fn reach_text(count: Int) -> Text {
+  "{count} {if count == 1 { "home" } else { "homes" }} reached"
 }
 
 // To the nearest tenth of a second, at 1,200 bits a second.

@@ -82,9 +82,10 @@ pub fn Meters.transmit(edit self, homes: [Id], bytes: Int) {
   }
 }
 
-// The batteries at the end of `plan`, with flooding and no greetings.
-pub fn after_flooding(plan: Scenario, low_at: Duration) -> Meters {
-  var meters = Meters.new(plan, low_at), world = World.new(plan.homes.size)
+// The batteries at the end of `plan`, with flooding and no greetings, and how many homes its
+// messages reached in all.
+pub fn after_flooding(plan: Scenario, low_at: Duration) -> (Meters, Int) {
+  var meters = Meters.new(plan, low_at), world = World.new(plan.homes.size), total_reached = 0
   for change in plan.links { world.set_link(change.from, change.to, change.link) }
   for event in plan.events {
     meters.listen_until(event.time)
@@ -95,11 +96,12 @@ pub fn after_flooding(plan: Scenario, low_at: Duration) -> Meters {
       :set_link(change) => world.set_link(change.from, change.to, change.link)
       :send(sender, text) => if world.is_on(sender) {
         reached = world.joined_to(sender, (from, to) => world.hears(to, from)).keys()
+        total_reached += reached.size
         meters.transmit(reached.filter(home => world.is_willing(home)) + [sender], 12 + text.size)
       }
       :wait => {}
     }
   }
 
-  meters
+  (meters, total_reached)
 }
