@@ -92,7 +92,8 @@
 - The table of batteries has each home that's ever given a charge, in the order of the `home` lines.
   It counts all of a home's repeats, even those on backup power or before its first charge.
 - The table's last column plays the file again with flooding and no greetings, so its radios go flat
-  at their own times. The other flooding figures use the radios that are on in the real run.
+  at their own times. `Flooding from the start` counts the homes reached in that run, with commas
+  from 1,000 as a message's line has. The other flooding figures use the radios of the real run.
 - Airtime is added up over all the radios, at 1,200 bits a second. A transmission has a 12-byte
   header, and then the message's bytes, or 3 bytes for each neighbor in a greeting.
 - Events can be listed in any order. Those at the same time happen in the file's order, and before

@@ -94,6 +94,15 @@ a new charge or backup power. Part of what examples/batteries.txt prints:
 
 The last column plays the same file again, with no greetings and every willing radio repeating.
 
+The flooding figures beside each message and in the totals compare the same radios: those that are
+on in the real run. If the last column's run reaches more homes than flooding's `Homes reached`, or
+fewer, the report ends with its count, over all the messages:
+
+    Flooding from the start: 2 homes reached, as batteries go flat at other times
+
+A sender that's off or flat in that run reaches nobody, and one that's flat only in the real run
+still sends.
+
 ## What's proved, and what's tested
 
 The proofs are about calls that return. That the command always finishes, and never panics, is only
@@ -190,7 +199,7 @@ replay of every greeting and battery (src/audit.tests):
 - that no favorite is passed over for a repeater on the same kind of power that it could replace
 - when each battery runs low or goes flat, and each row of the table of batteries
 - who repeated each message and for whom, who missed it and why, and its airtime and flooding's
-- every total, the greetings' airtime included
+- every total, the greetings' airtime included, and the line on flooding from the start
 
 Other random tests have the radios greet in a new order each round. They also check two things while
 the radios are still catching up (src/network.tests):

@@ -20,7 +20,14 @@ pub fn write(homes: [Home], history: History) -> Text {
   }
 
   if not history.batteries.is_empty() { sections.push(batteries(history, names)) }
-  sections.push(totals(history))
+  (by_repeaters, by_flooding) = total_tallies(history)
+  sections.push(totals(by_repeaters, by_flooding, history.greeting_bytes))
+  if history.reach_from_start is some(reached) and reached != by_flooding.reached {
+    sections.push(
+      "Flooding from the start: {reach_text(reached)}, as batteries go flat at other times\n"
+    )
+  }
+
   sections.join("\n")
 }
 
@@ -104,9 +111,9 @@ fn delivery_lines(delivery: Delivery, names: Names) -> List<Text> {
   lines
 }
 
-fn tally_text(tally: Tally) -> Text {
-  "{tally.reached.with_noun("home", "homes")} reached in {airtime_text(tally.bytes)}"
-}
+fn tally_text(tally: Tally) -> Text { "{reach_text(tally.reached)} in {airtime_text(tally.bytes)}" }
+
+fn reach_text(reached: Int) -> Text { "{reached.with_noun("home", "homes")} reached" }
 
 fn airtime_text(bytes: i128) -> Text { "{airtime.seconds(bytes).to_fixed(1)}s" }
 
@@ -138,8 +145,8 @@ fn charge_text(charge: Charge) -> Text {
   }
 }
 
-// Flooding needs no greetings, so their airtime counts against the repeaters.
-fn totals(history: History) -> Text {
+// Adds up all the messages, by repeaters and by flooding through the same radios.
+fn total_tallies(history: History) -> (Tally, Tally) {
   var by_repeaters = Tally {}, by_flooding = Tally {}
   for entry in history.entries {
     if entry.happening is :sent(_, _, delivery) {
@@ -148,16 +155,21 @@ fn totals(history: History) -> Text {
     }
   }
 
+  (by_repeaters, by_flooding)
+}
+
+// Flooding needs no greetings, so their airtime counts against the repeaters.
+fn totals(by_repeaters: Tally, by_flooding: Tally, greeting_bytes: i128) -> Text {
   rows: List<List<Text>> = [
     ["Totals", "Repeaters", "Flooding"],
     ["Homes reached", "{by_repeaters.reached}", "{by_flooding.reached}"],
     ["Repeats", "{by_repeaters.repeats}", "{by_flooding.repeats}"],
     ["Repeats on a battery", "{by_repeaters.battery_repeats}", "{by_flooding.battery_repeats}"],
     ["Message airtime", airtime_text(by_repeaters.bytes), airtime_text(by_flooding.bytes)],
-    ["Greeting airtime", airtime_text(history.greeting_bytes), airtime_text(0)],
+    ["Greeting airtime", airtime_text(greeting_bytes), airtime_text(0)],
     [
       "All airtime",
-      airtime_text(history.greeting_bytes + by_repeaters.bytes),
+      airtime_text(greeting_bytes + by_repeaters.bytes),
       airtime_text(by_flooding.bytes),
     ],
   ]

@@ -47,6 +47,7 @@ pub data History {
   entries: List<Entry> = [],
   greeting_bytes: i128 = 0,
   batteries: List<Battery> = [],
+  reach_from_start: Int? = none,  // the homes reached in the run with flooding, if it was played
 }
 
 pub fn run(plan: Scenario, interval: Interval, low_at: LowMark) -> History {
@@ -61,19 +62,19 @@ pub fn run(plan: Scenario, interval: Interval, low_at: LowMark) -> History {
     simulation.act(event.time, event.action)
   }
 
-  simulation.history.batteries = batteries(plan, low_at, simulation.supplies)
+  simulation.history.add_flooding(plan, low_at, simulation.supplies.charged_homes())
   take simulation.history
 }
 
-// Flooding is only played if there's a battery to compare.
-fn batteries(plan: Scenario, low_at: LowMark, real: Supplies) -> List<Battery> {
-  charged = real.charged_homes()
-  if charged.is_empty() { return [] }
+// Flooding is only played if there's a battery to compare. Otherwise the same radios would be on.
+fn History.add_flooding(edit self, plan: Scenario, low_at: LowMark, charged: [(Id, Charge)]) {
+  if charged.is_empty() { return }
   flooded = flooding.run(plan, low_at)
-  charged.map(((home, at_end)) => Battery {
+  @reach_from_start = flooded.reached
+  @batteries = charged.map(((home, at_end)) => Battery {
     home,
     at_end,
-    with_flooding: flooded.charge(home) else panic("both runs give out the same charges"),
+    with_flooding: flooded.supplies.charge(home) else panic("both runs give out the same charges"),
   })
 }
 
