@@ -971,6 +971,44 @@ test "in flooding from the start, a message is sent if its sender is on in that 
   })
 }
 
+test "a line ends at LF, CR LF or CR alone" with scenarios {
+  file = "# A street\rhome Ada battery\rhome Bo battery\r\nhome Cy battery\nlink Bo Ada Cy\r"
+    + "at 1m send Ada hi\rat 2m send Cy there\r"
+  report = """
+    Home  Power    Repeaters at the start
+    Ada   battery  Bo
+    Bo    battery  nobody
+    Cy    battery  Bo
+
+    0:01:00  Ada sends "hi"
+               repeated by Bo (for Ada)
+               2 homes reached in 0.2s; flooding: 2 homes reached in 0.3s
+    0:02:00  Cy sends "there"
+               repeated by Bo (for Cy)
+               2 homes reached in 0.2s; flooding: 2 homes reached in 0.3s
+
+    Totals                Repeaters  Flooding
+    Homes reached                 4         4
+    Repeats                       2         4
+    Repeats on a battery          2         4
+    Message airtime            0.4s      0.6s
+    Greeting airtime           0.2s      0.0s
+    All airtime                0.6s      0.6s
+
+    """
+  expect_report("", file, report)
+}
+
+test "each line end counts once in a mistake's line number" with scenarios {
+  file = "# A street\r\nhome Ada battery\r\rhome Bo battery\nlink Ada Zed\r"
+  with_tool(() => {
+    expect run_command("", input: file) == CommandResult {
+      exit_code: 1,
+      stderr: "radios: line 5: no home called Zed comes before this line\n",
+    }
+  })
+}
+
 const power_cut: [u8] = embed "../examples/power-cut.txt"
 
 test "the example prints what README.md shows" with scenarios {
