@@ -1,3 +1,6 @@
+import random
+import ./drawn
+
 const three_homes = "home Ada backup\nhome Bo unwilling\nhome Cy off\n"
 
 test "homes and links are read, whatever the spacing and line endings" {
@@ -87,4 +90,33 @@ test "a mistake is reported with its line's number" {
     number: 3,
     problem: "the line isn't UTF-8",
   }
+}
+
+fn with_drawn_ends(lines: [Text], edit rng: random.Rng) -> Text {
+  var file = ""
+  for at, line in lines {
+    file.add(line)
+    var ends: List<Text> = ["\r", "\r\n"]
+    if not file.ends_with("\r") { ends.push("\n") }  // The two would make one line end.
+    if at == lines.size - 1 { ends.push("") }
+    file.add(ends[rng.below(ends.size)])
+  }
+
+  file
+}
+
+test "a file reads the same, and so does a mistake in it, whichever line ends it uses" (seed: u32) {
+  town = drawn.town(seed, has_charges: true, has_favorites: true)
+  var rng = random.new(seed), lines = town.file.lines().map(line => copy line)
+  for extra in ["", "", "", " ", "# A comment"] { lines.insert(rng.below(lines.size + 1), extra) }
+  expect parse(with_drawn_ends(lines, edit rng)) == town.plan
+
+  at = rng.below(lines.size + 1)
+  lines.insert(at, "home")
+  _ = parse(with_drawn_ends(lines, edit rng)) catch e {
+    expect e == InvalidLine { number: at + 1, problem: "expected a name, but the line ends" }
+    return
+  }
+
+  panic("the mistake wasn't noticed")
 }
