@@ -38,6 +38,7 @@
 14. A silent neighbor is only appointed for a home that neither my other repeaters nor any willing
     neighbor that isn't silent reaches. Such a home is still covered. A neighbor is silent if I
     remember it, but have heard no greeting from it since my own previous greeting.
+15. A file gives the same answer whichever line ends it uses.
 
 ## Other rules
 
@@ -100,8 +101,7 @@
   a greeting that's due then. The run ends with the last event.
 - A name is one word, its case matters, and its `home` line has to come before any other use.
   Any word is accepted, though `nobody`, a comma or a control character makes the report ambiguous.
-- A line ends at LF or CR LF, and not at a CR alone. A tab, a control character or a direction mark
-  in a name or a message is printed as U+FFFD.
+- A tab, a control character or a direction mark in a name or a message is printed as U+FFFD.
 - A link line replaces whatever the pair had, so `oneway A B` and then `oneway B A` leaves a link
   from B to A only.
 - The interval between greetings is at least 1s, and so is `--low-at`.

@@ -56,6 +56,8 @@ longer to notice a change.
 | `at TIME wait` | Nothing happens, but the run goes on until then |
 | `# ...` | A comment |
 
+A line ends at LF, CR LF or CR alone, in any mixture, and each counts once in line numbers.
+
 ## Favorites
 
 A home first chooses its repeaters as usual. If its favorite could take the place of one of them,

@@ -28,7 +28,8 @@ type Problem { message: Text }
 pub fn parse(input: [u8]) -> Scenario {
   var parser = Parser {}, number = 0
   without_byte_order_mark = input.strip_prefix("\u{FEFF}") else input
-  for line in without_byte_order_mark.split('\n') {
+  with_plain_ends = without_byte_order_mark.replace("\r\n", "\n").replace("\r", "\n")
+  for line in with_plain_ends.split('\n') {
     number += 1
     parser.read_line(line) catch e { fail InvalidLine { number, problem: e.message } }
   }
