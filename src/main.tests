@@ -1009,6 +1009,23 @@ test "each line end counts once in a mistake's line number" with scenarios {
   })
 }
 
+test "the hint for a misspelled favorite lists it" with scenarios {
+  file = """
+    home Ada battery
+    home Bo battery
+    home Cy battery
+    home Di battery
+    link Ada Bo Cy
+    link Di Bo Cy
+    favourite Ada Cy
+    """
+  hint = "expected home, charge, favorite, link, oneway, cut or at"
+  with_tool(() => {
+    expect run_command("", input: file)
+      == CommandResult { exit_code: 1, stderr: "radios: line 7: {hint}, but found \"favourite\"\n" }
+  })
+}
+
 const power_cut: [u8] = embed "../examples/power-cut.txt"
 
 test "the example prints what README.md shows" with scenarios {

@@ -52,7 +52,7 @@ fn problem_with(line: Str) -> Text {
 }
 
 test problem_with {
-  "house Di backup"     => `expected home, charge, link, oneway, cut or at, but found "house"`
+  "house Di backup"     => `expected home, charge, favorite, link, oneway, cut or at, but found "house"`
   "home"                => "expected a name, but the line ends"
   "home Ada battery"    => "there's already a home called Ada"
   "home Di solar"       => `expected backup, battery, unwilling or off, but found "solar"`
