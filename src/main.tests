@@ -1026,6 +1026,27 @@ test "the hint for a misspelled favorite lists it" with scenarios {
   })
 }
 
+const separators = ascii_set(" ,|\n")
+
+fn words_in(text: Str) -> Set<Text> {
+  Set.of(text.split_in(separators).filter(word => not word.is_empty()).map(word => copy word))
+}
+
+test "a hint lists just the words that are accepted in its place" with scenarios {
+  start = each("", "at 1m ", "home Ada ")
+  with_tool(() => {
+    hint = run_command("", input: "{start}?").stderr
+      .trim_prefix("radios: line 1: expected ")
+      .trim_suffix(", but found \"?\"\n")
+    listed = words_in(hint.replace(" or ", " "))
+    accepted = words_in(run_command("--help").stdout).union(listed).filter(word => {
+      not run_command("", input: "{start}{word}").stderr.contains(hint)
+    })
+
+    expect listed.keys().sorted() == accepted.keys().sorted()
+  })
+}
+
 const power_cut: [u8] = embed "../examples/power-cut.txt"
 
 test "the example prints what README.md shows" with scenarios {
