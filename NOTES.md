@@ -9,8 +9,6 @@
   home that rules 3, 4 and 10 would appoint it for, that one goes too, and any homes that still
   needed it go to neighbors with better power. The other way to keep those rules is to pass over the
   favorite.
-- **Should the message for an unknown keyword list `favorite`?** It doesn't, since a file without
-  favorites has to print just what it did before.
 
 ## Rules that must always hold
 
@@ -32,8 +30,8 @@
 11. A battery turning low never costs the homes of rule 6 a message, even while the radios catch up
     with it. That isn't promised while they catch up with a failure. A home that only overhears a
     repeater, on a one-way link, isn't promised its messages.
-12. A favorite only affects its own home's choice. A file without favorites prints what it would if
-    there were no such line, and as quickly.
+12. A favorite only affects its own home's choice. A file without favorites gets the report that it
+    would if there were no such line, and as quickly.
 13. Once the radios have caught up, a favorite never costs the homes of rule 6 a message.
 14. A silent neighbor is only appointed for a home that neither my other repeaters nor any willing
     neighbor that isn't silent reaches. Such a home is still covered. A neighbor is silent if I

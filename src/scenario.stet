@@ -57,8 +57,8 @@ fn Parser.read_line(edit self, bytes: [u8]) {
   } else if keyword == "at" {
     @read_event(edit line)
   } else {
-    // NOTES.md says why this list leaves out `favorite`.
-    link = link_named(keyword) else fail expected("home, charge, link, oneway, cut or at", keyword)
+    link = link_named(keyword)
+      else fail expected("home, charge, favorite, link, oneway, cut or at", keyword)
     @scenario.links.append(@read_links(edit line, link))
   }
 
