@@ -151,6 +151,15 @@ test "output that's lost exits with 3, and says so"
   expect Log.lines == [`radios: output was lost: "standard output": the system reported an error`]
 }
 
+test "help that's lost exits with 3 too"
+    with Env = FakeEnv { arguments: ["--help"] },
+      Stdin = FakeStdin.new(""),
+      Stdout, Console = FakeStdout { lost: true },
+      Log = FakeLog.new() {
+  expect main() == 3
+  expect Log.lines == [`radios: output was lost: "standard output": the system reported an error`]
+}
+
 test "a reader that has closed the pipe ends the command quietly with 141" with scenarios {
   with_tool(() => {
     command = start_command("")
@@ -743,9 +752,31 @@ test "a mistake in a favorite line exits with 1, and gives the line's number" wi
   })
 }
 
-test "the help has the favorite line" with scenarios {
+test "the help has every kind of line, and the options" with scenarios {
+  help = """
+    usage: radios [options] [FILE]
+    Simulates a neighborhood's text radios, and shows who repeated each message, who missed it,
+    whose battery runs low or goes flat, and how the airtime and the batteries compare with flooding.
+    FILE, or standard input, has lines like these:
+
+    home NAME POWER            POWER is backup, battery, unwilling or off
+    charge NAME TIME           its battery lasts TIME while listening, less 1s for each byte sent
+    favorite NAME OTHER        NAME appoints OTHER in place of a repeater that's no better
+    link NAME OTHER...         NAME and each OTHER hear each other
+    oneway NAME OTHER...       each OTHER hears NAME, but not the reverse
+    cut NAME OTHER...          neither hears the other
+    at TIME send NAME TEXT     TIME counts from the start, as in 90s or 1h30m
+    at TIME set NAME POWER
+    at TIME charge NAME TIME   replaces its charge
+    at TIME link|oneway|cut NAME OTHER...
+    at TIME wait               keeps the run going until then
+      --greet-every TIME  the time between a radio's greetings (300s by default)
+      --low-at TIME       a battery is low with this much left, or less (3600s by default)
+      -h, --help
+
+    """
   with_tool(() => {
-    expect run_command("--help").stdout.contains("favorite NAME OTHER")
+    expect run_command(each("--help", "-h")) == CommandResult { stdout: help }
   })
 }
 
