@@ -31,7 +31,10 @@ data Options {
 Options is cli.Cli { file as "FILE" }
 
 fn main() -> u8 {
+  // All that it prints goes through io.with_stdout, so it exits with 3 if any of it is lost.
   claim if io.with_stdout failed _ { result == 3 }
+  claim never uses Stdout except [io.with_stdout, Console.line]
+  claim Console.line never called
 
   // Apart from --help, it only exits with 0 when it has printed the whole report and nothing else.
   claim if result == 0 {
