@@ -33,10 +33,10 @@ longer to notice a change.
 
 | Exit code | Meaning |
 |-|-|
-| 0 | The whole report was written |
+| 0 | The whole report, or the help, was written |
 | 1 | There's a mistake in the file |
 | 2 | An option is wrong, or the file can't be read |
-| 3 | The report was lost, in whole or in part, as on a full disk |
+| 3 | The report or the help was lost, in whole or in part, as on a full disk |
 | 141 | The reader closed the pipe before the report was written, as `head` may |
 
 ## The file

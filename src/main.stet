@@ -38,10 +38,15 @@ fn main() -> u8 {
 
   // Apart from --help, it only exits with 0 when it has printed the whole report and nothing else.
   claim if result == 0 {
-    cli.report called or any report.write(_, _) returned text { io.printed() == text.bytes }
+    (any cli.read failed stop { stop.reason == :help })
+      or any report.write(_, _) returned text { io.printed() == text.bytes }
   }
 
-  options = cli.read<Options>("radios") catch e { return cli.report(e) }
+  options = cli.read<Options>("radios", prints_help: false) catch e {
+    if e.reason != :help { return cli.report(e) }
+    return print(e.help.map(line => "{line}\n").join(""))
+  }
+
   input = io.reader_or_stdin(options.file?.path()).read_all() catch e {
     return io.report(2, "radios: {e}")
   }
@@ -50,7 +55,11 @@ fn main() -> u8 {
     return io.report(1, "radios: line {e.number}: {system.unquoted_line(e.problem)}")
   }
 
-  output = report.write(plan.homes, simulation.run(plan, options.greet_every, options.low_at))
+  print(report.write(plan.homes, simulation.run(plan, options.greet_every, options.low_at)))
+}
+
+// Returns the exit code.
+fn print(output: Str) -> u8 {
   io.with_stdout(add => add(output)) catch e { return io.report(3, "radios: output was lost: {e}") }
   0
 }
