@@ -2,13 +2,10 @@
 
 ## Open questions
 
-- **Should a favorite outrank backup power, or be kept while it's low?** It doesn't, and it isn't.
-  The ticket has a favorite replace any repeater whose homes it covers, but rules 4 and 10 forbid a
-  battery in place of backup power, and a low battery in place of one that isn't. Those rules win.
-- **May a favorite displace more than one repeater?** It may. If it leaves another repeater with no
-  home that rules 3, 4 and 10 would appoint it for, that one goes too, and any homes that still
-  needed it go to neighbors with better power. The other way to keep those rules is to pass over the
-  favorite.
+- **Should a working repeater stay for homes that a silent repeater also reaches?** It doesn't,
+  since rule 3 forbids it. Say Ada has Bo for Di, and Ed for Flo, while Cy reaches both. If Cy and Ed
+  fail together, rule 14 still covers Flo, and Cy wins the tie if he's the earlier home. So Bo is
+  dropped, and Di misses Ada's messages for two rounds, until Cy is forgotten.
 
 ## Rules that must always hold
 
@@ -57,6 +54,8 @@
 - A radio first chooses as if it had no favorite. Its favorite then takes the place of a repeater of
   the same kind (backup, battery, low battery or silent), if the same homes would be covered. Of
   several such repeaters, the latest in the `home` lines gives way.
+- Rules 3, 4, 10 and 14 outrank a favorite. If it leaves another repeater with no home that they
+  would appoint it for, that one goes too, and any homes that still needed it go to a better kind.
 - A favorite is the household's setting, so a radio doesn't forget it when it goes off or flat.
 - Times are kept to the microsecond, and the report rounds them down to whole seconds.
 - A radio takes a link for two-way once the neighbor has answered a greeting in which the radio

@@ -58,6 +58,18 @@ longer to notice a change.
 
 A line ends at LF, CR LF or CR alone, in any mixture, and each counts once in line numbers.
 
+## When a radio fails
+
+A neighbor is silent if a radio still remembers it, but has heard no greeting from it since the
+radio's own previous greeting. In choosing repeaters, a radio prefers backup power, then batteries,
+then low batteries, and last silent neighbors, whatever their power. It forgets a neighbor after
+three missed greetings. Until then, a message can still be lost in two ways:
+
+- A radio can't know of a failure until a greeting is missed. So it can still appoint a neighbor
+  that has just failed, even in place of one that works.
+- It appoints a silent neighbor for a home that only silent ones reach. It then relies on that one
+  for all the homes that it reaches, and drops any repeater that's left with none of its own.
+
 ## Favorites
 
 A home first chooses its repeaters as usual. If its favorite could take the place of one of them,
@@ -67,7 +79,8 @@ lines gives way. Otherwise it keeps its usual choice, and returns to the favorit
 The rules that spare batteries, and that keep nobody on the list for nothing, come first:
 
 - A favorite on a battery never replaces a repeater with backup power, and one that's low never
-  replaces one that isn't.
+  replaces one that isn't. That's among neighbors that aren't silent. A silent favorite only
+  replaces a silent repeater.
 - If the favorite leaves another repeater with no homes of its own, that one goes too. So does one
   that's left only with homes that neighbors with better power reach, and they take those over.
 
@@ -120,16 +133,18 @@ change, those can be wrong for up to six rounds of greetings, and a message can 
 - Only two-way links count toward that, on both hops. Each repeater is a willing, two-way neighbor,
   and the greeting lists as two-way only those neighbors that said they heard this radio list them.
 - Each repeater covers a home that no other one does. The list isn't always the shortest possible.
-- A repeater on a battery covers a home that neither the other repeaters nor any neighbor with
-  backup power does. So no battery could be spared by appointing homes with backup power instead.
+- A repeater on a battery covers a home that neither the other repeaters nor any neighbor that has
+  backup power and isn't silent does. So no battery could be spared by appointing those instead.
 - A repeater that said it was low covers a home that neither the other repeaters nor any willing
-  neighbor that isn't low does.
+  neighbor that's neither low nor silent does.
+- A silent repeater covers a home that neither the other repeaters nor any willing neighbor that
+  isn't silent does.
 
 Those hold whatever its favorite is. Two more are proved of choosing repeaters with a favorite:
 
-- If the favorite could replace a repeater on the same kind of power (backup, battery or low), it's
+- If the favorite could replace a repeater of the same kind (backup, battery, low or silent), it's
   chosen. Of the repeaters that it could replace, the latest in the `home` lines goes. Anyone else
-  who joins the list has better power than the favorite.
+  who joins the list is of a better kind than the favorite.
 - Otherwise the choice is just what it would be with no favorite.
 
 It's only tested that each greeting's choice is made with that home's favorite, and that the other
@@ -152,8 +167,8 @@ These are about the real links, in a neighborhood of any size and with any favor
   its sender by two-way links through willing radios.
 - **A battery that turns low costs those homes no message,** even while its neighbors change their
   repeaters to spare it. That's proved from the end of those six rounds until the next change of a
-  link or of a radio's power, which includes going flat. Soon after a failure it doesn't always
-  hold: a low repeater can be dropped for one that has just gone off.
+  link or of a radio's power, which includes going flat. It isn't promised while the radios catch
+  up with a failure: a low repeater can be dropped for one that has just gone off.
 - **No message takes more airtime than flooding it** through the same radios, even before they have
   caught up. That leaves out the greetings, which can make the total more than flooding's. The size
   of a transmission, and the totals, are only tested.
@@ -173,8 +188,8 @@ These are in src/supplies.stet and src/simulation.stet.
   them. That the right number of bytes is counted for each greeting is only tested.
 - **A flat radio is off,** so it neither transmits nor hears, and every other radio is as it was set.
 
-The charges at the start, the times and order of `runs low` and `goes flat`, and the table with its
-run under flooding are only tested.
+The charges at the start, the times and order of `runs low` and `goes flat`, the table, and the run
+under flooding with its count of homes reached are only tested.
 
 ### Proved of the command
 
@@ -182,11 +197,11 @@ run under flooding are only tested.
   the time of its radio's greeting. An event comes after the greetings that are due before it, and
   before the rest.
 - Apart from `--help`, it only exits with 0 if it has printed the whole report. It exits with 3 if
-  writing fails, other than by a closed pipe.
+  writing the report or the help fails, other than by a closed pipe.
 
-The rest is only tested: that a good file is accepted and read correctly, that every event in it is
-carried out in order, that counting quiet rounds gives the same result as playing them, and all that
-the report says, including its lists of repeaters.
+The rest is only tested: that a good file is accepted and read correctly, whichever line ends it
+uses, that every event in it is carried out in order, that counting quiet rounds gives the same
+result as playing them, and all that the report says, including its lists of repeaters.
 
 ### Only tested
 
@@ -198,18 +213,20 @@ replay of every greeting and battery (src/audit.tests):
 - that six intervals after the last change, the repeaters are right for the real links, with none
   to spare, backup power preferred and low batteries spared, and a message reaches everyone that it
   should, however lately a battery ran low
-- that no favorite is passed over for a repeater on the same kind of power that it could replace
+- that no favorite is passed over for a repeater of the same kind that it could replace
 - when each battery runs low or goes flat, and each row of the table of batteries
 - who repeated each message and for whom, who missed it and why, and its airtime and flooding's
 - every total, the greetings' airtime included, and the line on flooding from the start
 
-Other random tests have the radios greet in a new order each round. They also check two things while
-the radios are still catching up (src/network.tests):
+Other random tests have the radios greet in a new order each round. Three things are also checked
+while the radios are still catching up (src/network.tests):
 
 - A link that has only been one-way doesn't count, even if it reverses once.
 - If links and radios have only been added since they last caught up, a message still reaches each
   home that had a two-way path through willing radios then. That holds if batteries turn low too,
   and with favorites.
+- If one radio goes off and misses a greeting, each neighbor's messages reach every home two hops
+  away from its own next greeting on, so long as others reach all the homes that the failed one did.
 
 Mistakes in the file, the report's layout and the exit codes are tested on examples, and
 test/lost-output.sh writes to a full disk. test/large.sh runs 2,500 homes for a year, which takes 5

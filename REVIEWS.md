@@ -109,3 +109,7 @@ The rules allow each of these, and each was seen. "The diamond" is the file abov
     `charge Bo 1h` and `at 59m send Ada hi`. The greetings leave Bo flat at 0:56:40. The table says
     that flooding would have kept him going, and so reached both homes, but the totals give it 0. The
     ticket on batteries asked for this, and NOTES.md says so, but the report doesn't.
+
+## 2027-01-08, the owner's answers
+
+Gaps 1, 5, 6 and 11 have been mended. Gaps 3 and 4 are accepted, and the others stay as they are.

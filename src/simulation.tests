@@ -92,6 +92,25 @@ test "a radio that comes on doesn't cost anyone a message" {
   expect misses_in(street, "{each(5..40)}m", "Ada").all(((home, _)) => home == 2)
 }
 
+// This is the open question in NOTES.md.
+test "a silent neighbor that's needed for one home is relied on for its others too" {
+  street = """
+    home Ada battery
+    home Bo battery
+    home Cy battery
+    home Di battery
+    home Ed backup
+    home Flo battery
+    link Ada Bo Cy Ed
+    link Di Bo Cy
+    link Flo Cy Ed
+    at 1m set Cy off
+    at 1m set Ed off
+    """
+  minutes = each(2..20)
+  expect misses_in(street, "{minutes}m", "Ada").has((3, :not_caught_up)) == (5 < minutes <= 15)
+}
+
 test "greetings are counted from the start until just before the last event" {
   expect run_diamond("at 2m wait").greeting_bytes == 2 * 18
   expect run_diamond("at 2m1us wait").greeting_bytes == 3 * 18
