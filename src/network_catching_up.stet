@@ -154,9 +154,15 @@ proof fn settled_radios_stay_so(
     count = before.radios.size
     turns = turns_had(count, 6, home)
     if greeting is some(said) { greeting_makes_progress(before, after, home, said, turns) }
+
+    // This was the radio's seventh turn.
     prove turns_had(count, 6, home + 1) == turns.with_item_at(home, 7)
+
+    // A radio that's off loses no progress by missing it.
     prove after.has_progress(turns_had(count, 6, home + 1))
     six_turns_are_enough(after, turns_had(count, 6, home + 1))
+
+    // When all have had seven, the count starts again from six.
     if home + 1 == count { prove after.has_progress(turns_had(count, 6, 0)) }
   }
 }

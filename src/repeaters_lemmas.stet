@@ -85,7 +85,9 @@ proof fn swap_is_kept(
     prove every repeater in usual { repeater.source.rank >= rank or chosen.has(repeater) }
   }
 
-  // The induction starts below the worst source, and ends with the favorite's.
+  // The induction starts below the worst source.
   prove are_listed_below(0, chosen, listed)
+
+  // It ends with the favorite's.
   prove are_listed_below(favorite.source.rank + 1, chosen, listed)
 }
