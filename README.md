@@ -63,7 +63,7 @@ A line ends at LF, CR LF or CR alone, in any mixture, and each counts once in li
 A neighbor is silent if a radio still remembers it, but has heard no greeting from it since the
 radio's own previous greeting. In choosing repeaters, a radio prefers backup power, then batteries,
 then low batteries, and last silent neighbors, whatever their power. It forgets a neighbor after
-three missed greetings. Until then, a message can still be lost in two ways:
+three missed greetings. Avoiding silent neighbors has two limits, and either can cost a message:
 
 - A radio can't know of a failure until a greeting is missed. So it can still appoint a neighbor
   that has just failed, even in place of one that works.
