@@ -1,6 +1,6 @@
 // Checks a report, line by line, against the town that it's about. The spec leaves the radios a
-// choice of repeaters, so that's read from the report and judged. The figures come from NOTES.md,
-// and none from the code.
+// choice of repeaters, so that's read from the report and judged. The figures come from README.md
+// and NOTES.md, and none from the code.
 import ./beliefs { Beliefs }
 import ./drawn { Town, names }
 import ./meters { Meters }
@@ -122,7 +122,7 @@ fn Audit.check_appointments_until(edit self, end: Duration) {
 }
 
 // Expects a line for each battery that has run low or flat. Running low gives the radios no time to
-// catch up before messages have to get through (rule 11).
+// catch up before messages have to get through (rule 6).
 fn Audit.check_notices(edit self) {
   for notice in replace(edit @batteries.notices, []) {
     @expect_line("{stamp(notice.time)} {names[notice.home]} {notice.words}")
@@ -191,7 +191,7 @@ fn Audit.check_delivery(edit self, sender: Id, text: Str, is_caught_up: Bool) {
 
   cost = @cost(reached.size, repeated, text)
   flooding = @cost(flooded.size, flooded.keys().filter(home => @world.is_willing(home)), text)
-  expect cost.bytes <= flooding.bytes  // rule 8
+  expect cost.bytes <= flooding.bytes  // rule 7
   @expect_line("{cost_text(cost)}; flooding: {cost_text(flooding)}")
   @by_repeaters.add(cost)
   @by_flooding.add(flooding)

@@ -127,9 +127,9 @@ pub fn World.joined_through(self, relays: [Id], sender: Id, is_hop: fn(Id, Id) -
   joined
 }
 
-// Checks rules 1 to 4, 10 and 14, that the favorite is chosen if it could replace a repeater of the
-// same kind, and that otherwise the earlier home wins a tie. `covered` gives the homes that some
-// repeaters would cover, in order.
+// Checks rules 1 to 4, that the favorite is chosen if it could replace a repeater of the same kind,
+// and that otherwise the earlier home wins a tie. `covered` gives the homes that some repeaters
+// would cover, in order.
 pub fn expect_right_choice(
   chosen: [Id],
   homes: [Id],

@@ -232,7 +232,7 @@ fn covers_all(chosen: [Id], candidates: [Candidate]) -> Bool {
   union_of(candidates.filter(candidate => chosen.has(candidate.id))) == union_of(candidates)
 }
 
-// Rules 1, 3, 4, 10 and 14, where each candidate's id is its position.
+// Rules 1, 3 and 4, where each candidate's id is its position.
 fn keeps_rules(chosen: [Id], candidates: [Candidate]) -> Bool {
   covers_all(chosen, candidates) and chosen.all(id => {
     better = candidates.filter(other => other.source.rank > candidates[id].source.rank)

@@ -92,7 +92,7 @@ test "a radio that comes on doesn't cost anyone a message" {
   expect misses_in(street, "{each(5..40)}m", "Ada").all(((home, _)) => home == 2)
 }
 
-// This is the open question in NOTES.md.
+// Rule 1 keeps Cy for Flo, and so rule 3 drops Bo. README.md gives this as a limit.
 test "a silent neighbor that's needed for one home is relied on for its others too" {
   street = """
     home Ada battery
@@ -189,7 +189,7 @@ test "a new charge for a radio that's on changes nothing that it knows, and need
     == [Entry { time: 1m, happening: :charge_set(2, 30m) }]
 }
 
-// Rule 11 promises such a home nothing.
+// Rule 6 promises such a home nothing.
 test "a home that only overhears a low repeater loses it when it's spared" {
   street = "{diamond}\nhome Ed backup\noneway Bo Ed\nat 0s set Bo battery\ncharge Bo 80m"
   expect misses_in(street, "10m", "Ada") == []
