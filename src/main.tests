@@ -77,6 +77,41 @@ fn with_tool(scene: fn()) {
   scenarios.run(main, autostart: false, files: [("street", street)], scene)
 }
 
+// Ada reaches Di through Bo or through Cy. Bo wins the tie.
+const diamond = """
+  home Ada battery
+  home Bo battery
+  home Cy battery
+  home Di battery
+  link Ada Bo Cy
+  link Di Bo Cy
+  """
+
+// Bo is the only way between Ada and Cy.
+const row = """
+  home Ada battery
+  home Bo battery
+  home Cy battery
+  link Bo Ada Cy
+  """
+
+fn expect_report(options: Str, file: Str, report: Str) {
+  with_tool(() => {
+    expect run_command(options, input: file) == CommandResult { stdout: report }
+  })
+}
+
+fn expect_refusal(arguments: Str, file: Str, exit_code: u8, problem: Str) {
+  with_tool(() => {
+    expect run_command(arguments, input: file)
+      == CommandResult { exit_code, stderr: "radios: {problem}\n" }
+  })
+}
+
+fn expect_mistake(file: Str, problem: Str) { expect_refusal("", file, 1, problem) }
+
+fn expect_wrong_command(arguments: Str, problem: Str) { expect_refusal(arguments, row, 2, problem) }
+
 test "the report has every kind of event, from a file or from standard input" with scenarios {
   with_tool(() => {
     expect run_command("street") == CommandResult { stdout: street_report }
@@ -109,36 +144,33 @@ test "names and messages can't control the terminal" with scenarios {
   })
 }
 
-test "a mistake in the file exits with 1, and one in the command with 2" with scenarios {
-  with_tool(() => {
-    expect run_command("", input: "home Ada backup\nlink Ada Bo") == CommandResult {
-      exit_code: 1,
-      stderr: "radios: line 2: no home called Bo comes before this line\n",
-    }
-
-    expect run_command("missing")
-      == CommandResult { exit_code: 2, stderr: "radios: \"missing\": no such file or folder\n" }
-    expect run_command("--greet-every {each("0s", "999999us")} street") == CommandResult {
-      exit_code: 2,
-      stderr: "radios: --greet-every: has to be at least 1s (see --help)\n",
-    }
-  })
+test "a mistake in the file exits with 1" with scenarios {
+  expect_mistake("home Ada backup\nlink Ada Bo", "line 2: no home called Bo comes before this line")
 }
 
-test "a charge has to be above zero, and --low-at at least 1s" with scenarios {
+test "a file that can't be read exits with 2" with scenarios {
+  expect_wrong_command("missing", `"missing": no such file or folder`)
+}
+
+test "--greet-every or --low-at under 1s exits with 2" with scenarios {
+  option = each("--greet-every", "--low-at")
+  expect_wrong_command(
+    "{option} {each("0s", "999999us")}{each("", " street")}",
+    "{option}: has to be at least 1s (see --help)",
+  )
+}
+
+test "a charge has to be above zero" with scenarios {
+  expect_mistake(
+    "home Ada battery\ncharge Ada 0s\n",
+    `line 2: expected a charge above zero, such as 8h or 1h30m, but found "0s"`,
+  )
+}
+
+test "--low-at can be just 1s" with scenarios {
   with_tool(() => {
-    expect run_command("", input: "home Ada battery\ncharge Ada 0s\n") == CommandResult {
-      exit_code: 1,
-      stderr: "radios: line 2: expected a charge above zero, such as 8h or 1h30m, but found \"0s\"\n",
-    }
-
-    file = "home Ada battery\ncharge Ada 2h\n"
-    expect run_command("--low-at {each("0s", "999999us")}", input: file) == CommandResult {
-      exit_code: 2,
-      stderr: "radios: --low-at: has to be at least 1s (see --help)\n",
-    }
-
-    expect run_command("--low-at 1s", input: "{file}at 9h wait").stdout.contains("Ada runs low\n")
+    file = "home Ada battery\ncharge Ada 2h\nat 9h wait"
+    expect run_command("--low-at 1s", input: file).stdout.contains("Ada runs low\n")
   })
 }
 
@@ -170,18 +202,9 @@ test "a reader that has closed the pipe ends the command quietly with 141" with 
   })
 }
 
-fn expect_report(options: Str, file: Str, report: Str) {
-  with_tool(() => {
-    expect run_command(options, input: file) == CommandResult { stdout: report }
-  })
-}
-
 test "a repeater runs low and then flat, where flooding would just have lasted" with scenarios {
   file = """
-    home Ada battery
-    home Bo battery
-    home Cy battery
-    link Bo Ada Cy
+    {row}
     charge Bo 2h
     charge Cy 10h
     at 10m send Ada Water at the school
@@ -499,12 +522,7 @@ test "going flat again doesn't change when the charge ran out, and nor does back
 
 test "a home appoints its favorite, and its neighbors choose as before" with scenarios {
   file = """
-    home Ada battery
-    home Bo battery
-    home Cy battery
-    home Di battery
-    link Ada Bo Cy
-    link Di Bo Cy
+    {diamond}
     favorite Ada Cy
     at 1m send Ada Water at the school
     at 2m send Di Thanks
@@ -585,12 +603,7 @@ test "a later favorite replaces an earlier one, and one that's out of range is i
 
 test "a home does without a favorite that's off, and returns to it" with scenarios {
   file = """
-    home Ada battery
-    home Bo battery
-    home Cy battery
-    home Di battery
-    link Ada Bo Cy
-    link Di Bo Cy
+    {diamond}
     favorite Ada Cy
     at 10m set Cy off
     at 45m send Ada without Cy
@@ -633,12 +646,7 @@ test "a home does without a favorite that's off, and returns to it" with scenari
 
 test "a home keeps its favorite after going flat or off" with scenarios {
   file = """
-    home Ada battery
-    home Bo battery
-    home Cy battery
-    home Di battery
-    link Ada Bo Cy
-    link Di Bo Cy
+    {diamond}
     favorite Ada Cy
     charge Ada 10m
     at 40m charge Ada 8h
@@ -735,21 +743,12 @@ test "the latest of the repeaters that a favorite could replace gives way" with 
 }
 
 test "a mistake in a favorite line exits with 1, and gives the line's number" with scenarios {
-  names = each("Ada Ada", "Ada Bo Cy", "Ada Zed")
-  file = """
-    home Ada battery
-    home Bo battery
-    home Cy battery
-    home Di battery
-    link Ada Bo Cy
-    link Di Bo Cy
-    favorite {names}
-    """
-  with_tool(() => {
-    outcome = run_command("", input: file)
-    expect outcome.exit_code == 1 and outcome.stdout == ""
-    expect outcome.stderr.starts_with("radios: line 7: ")
-  })
+  (names, problem) = each(
+    ("Ada Ada", "a home can't be its own favorite"),
+    ("Ada Bo Cy", `expected the end of the line, but found "Cy"`),
+    ("Ada Zed", "no home called Zed comes before this line"),
+  )
+  expect_mistake("{diamond}\nfavorite {names}", "line 7: {problem}")
 }
 
 test "the help has every kind of line, and the options" with scenarios {
@@ -782,12 +781,7 @@ test "the help has every kind of line, and the options" with scenarios {
 
 test "a low repeater that works is kept over a neighbor that has missed a greeting" with scenarios {
   file = """
-    home Ada battery
-    home Bo battery
-    home Cy battery
-    home Di battery
-    link Ada Bo Cy
-    link Di Bo Cy
+    {diamond}
     charge Bo 70m
     at 9m set Cy off
     at 16m send Ada hi
@@ -862,12 +856,7 @@ test "a silent repeater is replaced, even if it's a favorite with backup power" 
 
 test "a neighbor that has just failed can be appointed, until it misses a greeting" with scenarios {
   file = """
-    home Ada battery
-    home Bo battery
-    home Cy battery
-    home Di battery
-    link Ada Bo Cy
-    link Di Bo Cy
+    {diamond}
     at 6m set Cy backup
     at 8m set Cy off
     at 11m send Ada hi
@@ -910,10 +899,7 @@ test "a neighbor that has just failed can be appointed, until it misses a greeti
 
 test "the report says so if flooding from the start would have reached more homes" with scenarios {
   file = """
-    home Ada battery
-    home Bo battery
-    home Cy battery
-    link Bo Ada Cy
+    {row}
     charge Bo 1h
     at 59m send Ada hi
     """
@@ -949,10 +935,7 @@ test "the report says so if flooding from the start would have reached more home
 
 test "the report says so if flooding from the start would have reached fewer homes" with scenarios {
   file = """
-    home Ada battery
-    home Bo battery
-    home Cy battery
-    link Bo Ada Cy
+    {row}
     charge Cy 2m10s
     at 1m send Ada hi
     at 2m send Ada again
@@ -1032,29 +1015,14 @@ test "a line ends at LF, CR LF or CR alone" with scenarios {
 
 test "each line end counts once in a mistake's line number" with scenarios {
   file = "# A street\r\nhome Ada battery\r\rhome Bo battery\nlink Ada Zed\r"
-  with_tool(() => {
-    expect run_command("", input: file) == CommandResult {
-      exit_code: 1,
-      stderr: "radios: line 5: no home called Zed comes before this line\n",
-    }
-  })
+  expect_mistake(file, "line 5: no home called Zed comes before this line")
 }
 
 test "the hint for a misspelled favorite lists it" with scenarios {
-  file = """
-    home Ada battery
-    home Bo battery
-    home Cy battery
-    home Di battery
-    link Ada Bo Cy
-    link Di Bo Cy
-    favourite Ada Cy
-    """
-  hint = "expected home, charge, favorite, link, oneway, cut or at"
-  with_tool(() => {
-    expect run_command("", input: file)
-      == CommandResult { exit_code: 1, stderr: "radios: line 7: {hint}, but found \"favourite\"\n" }
-  })
+  expect_mistake(
+    "{diamond}\nfavourite Ada Cy",
+    `line 7: expected home, charge, favorite, link, oneway, cut or at, but found "favourite"`,
+  )
 }
 
 const separators = ascii_set(" ,|\n")
