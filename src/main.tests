@@ -79,6 +79,13 @@ test "each line end counts once in a mistake's line number" with scenarios {
   expect_mistake(file, "line 5: no home called Zed comes before this line")
 }
 
+test "two homes can't have the same name, but case tells names apart" with scenarios {
+  expect_mistake(
+    "home Ada battery\nhome ada battery\nhome Ada backup\n",
+    "line 3: there's already a home called Ada",
+  )
+}
+
 test "a charge has to be above zero" with scenarios {
   expect_mistake(
     "home Ada battery\ncharge Ada 0s\n",
@@ -126,7 +133,8 @@ test "a hint lists just the words that are accepted in its place" with scenarios
 fn expect_wrong_command(arguments: Str, problem: Str) { expect_refusal(arguments, row, 2, problem) }
 
 test "a file that can't be read exits with 2" with scenarios {
-  expect_wrong_command("missing", `"missing": no such file or folder`)
+  name = each("missing", "missing.txt")
+  expect_wrong_command(name, "\"{name}\": no such file or folder")
 }
 
 test "--greet-every or --low-at under 1s exits with 2" with scenarios {

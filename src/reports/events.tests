@@ -1,6 +1,6 @@
 // What the command prints for messages, and for changes of links and power.
 import server/scenarios { CommandResult, run_command }
-import ../main { with_tool }
+import ../main { expect_report, with_tool }
 
 const street = """
   home Ada battery
@@ -84,4 +84,113 @@ test "more frequent greetings find a new repeater sooner, and take more airtime"
     expect output.contains("0:06:00  Ada appoints Cy (was Bo)\n")
     expect output.contains("Greeting airtime          19.4s      0.0s\n")
   })
+}
+
+test "the homes that miss a message are listed by reason" with scenarios {
+  file = """
+    home Ada battery
+    home Bo battery
+    home Cy battery
+    home Di unwilling
+    home Ed battery
+    home Flo off
+    home Gus battery
+    oneway Ada Bo
+    link Bo Cy
+    link Di Ada Ed
+    link Ada Flo Gus
+    cut Gus Ada
+    at 1m send Ada Water at the school
+    """
+  report = """
+    Home  Power      Repeaters at the start
+    Ada   battery    nobody
+    Bo    battery    nobody
+    Cy    battery    nobody
+    Di    unwilling  nobody
+    Ed    battery    nobody
+    Flo   off        nobody
+    Gus   battery    nobody
+
+    0:01:00  Ada sends "Water at the school"
+               repeated by nobody
+               missed by Flo (radio is off)
+               missed by Cy (beyond a one-way link)
+               missed by Ed (beyond an unwilling radio)
+               missed by Gus (out of reach)
+               2 homes reached in 0.2s; flooding: 3 homes reached in 0.6s
+
+    Totals                Repeaters  Flooding
+    Homes reached                 2         3
+    Repeats                       0         2
+    Repeats on a battery          0         2
+    Message airtime            0.2s      0.6s
+    Greeting airtime           0.2s      0.0s
+    All airtime                0.4s      0.6s
+
+    """
+  with_tool(files: [("town/street.txt", file)], () => {
+    expect run_command("town/street.txt") == CommandResult { stdout: report }
+  })
+}
+
+test "events happen in order of time, and then in the file's order" with scenarios {
+  file = """
+    home Ada battery
+    home Bo backup
+    home Cy battery
+    home Di battery
+    link Ada Bo Cy
+    link Di Bo Cy
+    at 1h20m send Ada third
+    at 40m send Ada second
+    at 40m cut Ada Cy
+    at 40m link Bo Di
+    at 3m send Ada first
+    at 2m oneway Di Bo
+    at 1h21m set Bo unwilling
+    at 1h21m send Ada fourth
+    """
+  report = """
+    Home  Power    Repeaters at the start
+    Ada   battery  Bo
+    Bo    backup   Ada
+    Cy    battery  Ada
+    Di    battery  Bo
+
+    0:02:00  Bo hears Di, but Di doesn't hear Bo
+    0:03:00  Ada sends "first"
+               repeated by Bo (for Ada)
+               missed by Di (the radios hadn't caught up with a change)
+               2 homes reached in 0.2s; flooding: 3 homes reached in 0.5s
+    0:08:45  Di appoints Cy (was Bo)
+    0:25:00  Ada appoints Cy (was Bo)
+    0:40:00  Ada sends "second"
+               repeated by Cy (for Ada)
+               3 homes reached in 0.2s; flooding: 3 homes reached in 0.5s
+    0:40:00  Ada and Cy don't hear each other
+    0:40:00  Bo and Di hear each other
+    0:48:45  Di appoints Bo (was Cy)
+    0:50:00  Ada appoints Bo (was Cy)
+    0:52:30  Cy appoints Di (was Ada)
+    0:56:15  Bo appoints Di (was Ada)
+    1:20:00  Ada sends "third"
+               repeated by Bo (for Ada), Di (for Bo)
+               3 homes reached in 0.3s; flooding: 3 homes reached in 0.5s
+    1:21:00  Bo is unwilling to repeat
+    1:21:00  Ada sends "fourth"
+               repeated by nobody
+               missed by Cy, Di (beyond an unwilling radio)
+               1 home reached in 0.1s; flooding: 1 home reached in 0.1s
+
+    Totals                Repeaters  Flooding
+    Homes reached                 9        10
+    Repeats                       4         9
+    Repeats on a battery          2         6
+    Message airtime            0.9s      1.5s
+    Greeting airtime           7.5s      0.0s
+    All airtime                8.4s      1.5s
+
+    """
+  expect_report("", file, report)
 }

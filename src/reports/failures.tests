@@ -119,3 +119,59 @@ test "a neighbor that has just failed can be appointed, until it misses a greeti
     """
   expect_report("", file, report)
 }
+
+test "a working repeater goes if a silent one that's needed reaches all its homes" with scenarios {
+  file = """
+    home Ada battery
+    home Bo battery
+    home Cy battery
+    home Di battery
+    home Ed backup
+    home Flo battery
+    link Ada Bo Cy Ed
+    link Di Bo Cy
+    link Flo Cy Ed
+    at 1m set Cy off
+    at 1m set Ed off
+    at 6m send Ada hi
+    at 16m send Ada again
+    """
+  report = """
+    Home  Power    Repeaters at the start
+    Ada   battery  Bo, Ed
+    Bo    battery  Ada
+    Cy    battery  Ada
+    Di    battery  Cy
+    Ed    backup   Ada
+    Flo   battery  Cy
+
+    0:01:00  Cy goes off
+    0:01:00  Ed goes off
+    0:05:00  Ada appoints Cy (was Bo, Ed)
+    0:06:00  Ada sends "hi"
+               repeated by nobody
+               missed by Cy, Ed (radio is off)
+               missed by Di (the radios hadn't caught up with a change)
+               missed by Flo (out of reach)
+               1 home reached in 0.1s; flooding: 2 homes reached in 0.3s
+    0:12:30  Di appoints Bo (was Cy)
+    0:14:10  Flo appoints nobody (was Cy)
+    0:15:00  Ada appoints Bo (was Cy)
+    0:15:50  Bo appoints nobody (was Ada)
+    0:16:00  Ada sends "again"
+               repeated by Bo (for Ada)
+               missed by Cy, Ed (radio is off)
+               missed by Flo (out of reach)
+               2 homes reached in 0.2s; flooding: 2 homes reached in 0.3s
+
+    Totals                Repeaters  Flooding
+    Homes reached                 3         4
+    Repeats                       1         4
+    Repeats on a battery          1         4
+    Message airtime            0.3s      0.6s
+    Greeting airtime           1.7s      0.0s
+    All airtime                2.0s      0.6s
+
+    """
+  expect_report("", file, report)
+}

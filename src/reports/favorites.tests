@@ -223,3 +223,60 @@ test "the latest of the repeaters that a favorite could replace gives way" with 
     """
   expect_report("", file, report)
 }
+
+test "a favorite on a battery never replaces backup power, but can make it redundant"
+    with scenarios {
+  file = """
+    home Ada battery
+    home Bo battery
+    home Cy backup
+    home Di battery
+    home Xia battery
+    home Yan battery
+    link Ada Bo Cy Di
+    link Xia Bo Di
+    link Yan Cy Di
+    favorite Ada Di
+    at 1m send Ada hi
+    home Eve battery
+    home Finn backup
+    home Gus battery
+    home Hana battery
+    link Eve Finn Gus
+    link Hana Finn Gus
+    favorite Eve Gus
+    at 2m send Eve hi
+    """
+  report = """
+    Home  Power    Repeaters at the start
+    Ada   battery  Di
+    Bo    battery  Ada
+    Cy    backup   Ada
+    Di    battery  Ada
+    Xia   battery  Di
+    Yan   battery  Di
+    Eve   battery  Finn
+    Finn  backup   Eve
+    Gus   battery  Eve
+    Hana  battery  Finn
+
+    0:01:00  Ada sends "hi"
+               repeated by Di (for Ada)
+               missed by Eve, Finn, Gus, Hana (out of reach)
+               5 homes reached in 0.2s; flooding: 5 homes reached in 0.6s
+    0:02:00  Eve sends "hi"
+               repeated by Finn (for Eve)
+               missed by Ada, Bo, Cy, Di, Xia, Yan (out of reach)
+               3 homes reached in 0.2s; flooding: 3 homes reached in 0.4s
+
+    Totals                Repeaters  Flooding
+    Homes reached                 8         8
+    Repeats                       2         8
+    Repeats on a battery          1         6
+    Message airtime            0.4s      0.9s
+    Greeting airtime           0.5s      0.0s
+    All airtime                0.9s      0.9s
+
+    """
+  expect_report("", file, report)
+}

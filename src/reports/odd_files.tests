@@ -1,12 +1,9 @@
 // What the command prints for files that are empty, or have odd characters, spacing or line ends.
-import server/scenarios { CommandResult, run_command }
+import server/scenarios { run_command }
 import ../main { expect_report, with_tool }
 
 test "a file with no homes says so" with scenarios {
-  with_tool(() => {
-    expect run_command("", input: "# Nothing yet")
-      == CommandResult { stdout: "There are no homes.\n" }
-  })
+  expect_report("", each("# Nothing yet", "# Nothing yet\n\nat 1h wait\n"), "There are no homes.\n")
 }
 
 test "names and messages can't control the terminal" with scenarios {
@@ -42,6 +39,30 @@ test "a line ends at LF, CR LF or CR alone" with scenarios {
     Message airtime            0.4s      0.6s
     Greeting airtime           0.2s      0.0s
     All airtime                0.6s      0.6s
+
+    """
+  expect_report("", file, report)
+}
+
+test "a byte-order mark is ignored, and so is spacing outside a message" with scenarios {
+  file = "\u{FEFF}home Zoë\tbattery\n  home   Bo backup \n\nlink\tZoë Bo\n"
+    + "at 90s send Zoë Water\tat  #4 "
+  report = """
+    Home  Power    Repeaters at the start
+    Zoë   battery  nobody
+    Bo    backup   nobody
+
+    0:01:30  Zoë sends "Water\u{FFFD}at  #4"
+               repeated by nobody
+               1 home reached in 0.2s; flooding: 1 home reached in 0.3s
+
+    Totals                Repeaters  Flooding
+    Homes reached                 1         1
+    Repeats                       0         1
+    Repeats on a battery          0         0
+    Message airtime            0.2s      0.3s
+    Greeting airtime           0.1s      0.0s
+    All airtime                0.3s      0.3s
 
     """
   expect_report("", file, report)
