@@ -2,11 +2,8 @@
 // links, which no radio does, and uses none of the radios' rules.
 import random
 import ./links { Link }
-import ./network { Network }
 import ./radio { Power }
 import ./repeaters { Id }
-
-pub const home_count = 12
 
 pub type World {
   pub powers: List<Power?>,
@@ -15,7 +12,7 @@ pub type World {
   carries: Set<(Id, Id)>,
 }
 
-pub fn World.new(size: Size = home_count) -> World {
+pub fn World.new(size: Size) -> World {
   World { powers: List.filled_by(size, _ => none), carries: Set() }
 }
 
@@ -23,6 +20,10 @@ pub fn World.set_link(edit self, from: Id, to: Id, link: Link) {
   @carries.retain(pair => pair != (from, to) and pair != (to, from))
   if link != :cut { @carries.add((from, to)) }
   if link == :two_way { @carries.add((to, from)) }
+}
+
+pub fn World.one_way_links(self) -> List<(Id, Id)> {
+  @carries.filter(((from, to)) => not @carries.has((to, from))).keys()
 }
 
 pub fn draw_power(edit rng: random.Rng) -> Power? {
@@ -35,55 +36,6 @@ pub fn draw_link(edit rng: random.Rng) -> Link {
   kinds: List<Link> = [:two_way, :two_way, :two_way, :one_way, :cut, :cut, :cut, :cut]
   kinds[rng.below(kinds.size)]
 }
-
-// Makes one random change, both here and in `network`.
-pub fn World.change(edit self, edit network: Network, edit rng: random.Rng) {
-  from = rng.below(home_count)
-  to = rng.below(home_count)
-  if from == to or rng.below(4) == 0 {
-    @powers[from] = draw_power(edit rng)
-    network.set_power(from, @powers[from])
-    return
-  }
-
-  link = draw_link(edit rng)
-  @set_link(from, to, link)
-  network.links.set(from, to, link)
-}
-
-// `change` seldom does this by chance.
-pub fn World.reverse_one_way_link(edit self, edit network: Network, edit rng: random.Rng) {
-  one_way = @carries.filter(((from, to)) => not @carries.has((to, from))).keys()
-  (from, to) = rng.choice(one_way) else return
-  @set_link(to, from, :one_way)
-  network.links.set(to, from, :one_way)
-}
-
-// Makes a random change that takes nothing away: a radio is on and willing, or a link is two-way.
-pub fn World.improve(edit self, edit network: Network, edit rng: random.Rng) {
-  from = rng.below(home_count)
-  to = rng.below(home_count)
-  if from == to or rng.below(2) == 0 {
-    @powers[from] = if rng.below(2) == 0 { :backup } else { :battery }
-    network.set_power(from, @powers[from])
-    return
-  }
-
-  @set_link(from, to, :two_way)
-  network.links.set(from, to, :two_way)
-}
-
-// Gives each home a favorite among the radios that it hears, if there are any.
-pub fn World.pick_favorites(edit self, edit network: Network, edit rng: random.Rng) {
-  for home in @homes() {
-    heard = @homes().filter(other => @hears(home, other))
-    if rng.choice(heard) is some(favorite) { @favorites[home] = favorite }
-  }
-
-  network.favorites = @favorites
-}
-
-pub fn homes() -> List<Id> { List.filled_by(home_count, home => Id(home)) }
 
 pub fn World.homes(self) -> List<Id> { List.filled_by(@powers.size, home => Id(home)) }
 

@@ -1,5 +1,6 @@
+// Examples on a diamond of four homes, and then random trials against the model.
 import random
-import ./model { World, homes }
+import ./model { World }
 
 // Has every radio greet once, in `order`, and returns each one's repeaters.
 fn greet_all(edit network: Network, order: [Id]) -> List<List<Id>> {
@@ -11,56 +12,7 @@ fn greet_all(edit network: Network, order: [Id]) -> List<List<Id>> {
   appointed
 }
 
-// Makes many changes with greetings between them, which leaves the radios with stale beliefs.
-fn stir(edit world: World, edit network: Network, edit rng: random.Rng) {
-  for _ in 0..200 {
-    world.change(edit network, edit rng)
-    _ = network.greet(rng.below(model.home_count))
-  }
-}
-
-// The radios take their turns in a new order each round, as if their clocks drifted.
-fn draw_rounds(edit rng: random.Rng) -> List<List<Id>> {
-  var order = homes(), rounds = List<List<Id>>()
-  for _ in 0..rounds_to_settle {
-    rng.shuffle(edit order)
-    rounds.push(order)
-  }
-
-  rounds
-}
-
-fn play(edit network: Network, rounds: [List<Id>]) -> List<List<Id>> {
-  var appointed = List<List<Id>>()
-  for order in rounds { appointed = greet_all(edit network, order) }
-  appointed
-}
-
-fn settle(edit network: Network, edit rng: random.Rng) -> List<List<Id>> {
-  play(edit network, draw_rounds(edit rng))
-}
-
-// When the order changes, a neighbor that works is silent if it had no turn between a radio's last
-// two.
-fn expect_right_after(rounds: [List<Id>], world: World, appointed: [List<Id>]) {
-  for home, chosen in appointed {
-    gaps = rounds.join([]).split_where(greeter => greeter == home).map(gap => copy gap)
-    silent = homes().filter(other => not gaps[gaps.size - 2].has(other))
-    world.expect_right_repeaters(home, chosen, silent)
-  }
-}
-
-test "six rounds after any changes, the repeaters are right for the real links" (seed: u32) {
-  var rng = random.new(seed), world = World.new(), network = Network.new(model.home_count)
-  stir(edit world, edit network, edit rng)
-  rounds = draw_rounds(edit rng)
-  expect_right_after(rounds, world, play(edit network, rounds))
-
-  // In a steady order, nobody that works is silent.
-  for home, chosen in play(edit network, rounds.last_items(1)) {
-    world.expect_right_repeaters(home, chosen)
-  }
-}
+fn repeaters_of(outcome: Spread) -> List<Id> { outcome.repeats.map(repeat => repeat.repeater) }
 
 // 0 reaches 3 through 1, which has backup power, or else through 2.
 fn diamond() -> Network {
@@ -70,6 +22,12 @@ fn diamond() -> Network {
   }
 
   for (from, to) in [(0, 1), (0, 2), (1, 3), (2, 3)] { network.links.set(from, to, :two_way) }
+  network
+}
+
+fn settled_diamond() -> Network {
+  var network = diamond()
+  for _ in 0..rounds_to_settle { _ = greet_all(edit network, [0, 1, 2, 3]) }
   network
 }
 
@@ -83,58 +41,17 @@ test "a link that has always been one-way never counts, even while the radios le
   }
 }
 
-// Says that the link was two-way at some point in `history`, or that it reversed twice. A link that
-// keeps reversing can carry every greeting both ways, and then no radio could tell.
-fn could_be_two_way(history: [World], a: Id, b: Id) -> Bool {
-  var directions =
-    history.filter(world => world.hears(a, b) or world.hears(b, a)).map(world => world.hears(a, b))
-  directions.dedup()
-  history.any(world => world.is_two_way(a, b)) or directions.size > 2
-}
-
-test "a one-way link never counts, however it appears, reverses or is cut" (seed: u32) {
-  var rng = random.new(seed), world = World.new(), network = Network.new(model.home_count)
-  stir(edit world, edit network, edit rng)
-  _ = settle(edit network, edit rng)
-  var history: List<World> = [world]
-  for _ in 0..10 {
-    if rng.below(2) == 0 {
-      world.change(edit network, edit rng)
-    } else {
-      world.reverse_one_way_link(edit network, edit rng)
-    }
-
-    history.push(world)
-    for _ in 0..rng.below(2 * model.home_count) {
-      home = rng.below(model.home_count)
-      greeting = network.greet(home) else continue
-
-      // The first hop is to a repeater, and the second to a home that its greeting calls two-way.
-      for other in greeting.repeaters + greeting.two_way {
-        expect could_be_two_way(history, home, other)
-      }
-
-      for repeat in network.send(home).repeats {
-        expect could_be_two_way(history, repeat.heard_from, repeat.repeater)
-      }
-    }
-  }
-}
-
 test "the slowest news, of a second hop that turns one-way, takes all six rounds" {
-  var network = diamond()
-  order: List<Id> = [0, 1, 2, 3]
-  for _ in 0..rounds_to_settle { _ = greet_all(edit network, order) }
+  var network = settled_diamond()
   _ = network.greet(1)
   network.links.set(3, 1, :one_way)
   for round in 1..=6 {
-    expect greet_all(edit network, order)[0] == if round < 6 { [1] } else { [2] }
+    expect greet_all(edit network, [0, 1, 2, 3])[0] == if round < 6 { [1] } else { [2] }
   }
 }
 
 test "a radio that's switched off and on again knows nobody" {
-  var network = diamond()
-  for _ in 0..rounds_to_settle { _ = greet_all(edit network, [0, 1, 2, 3]) }
+  var network = settled_diamond()
   network.set_power(0, none)
   expect network.greet(0) is none
   network.set_power(0, :battery)
@@ -148,148 +65,6 @@ test "a radio that's switched off and on again still has its favorite" {
   network.set_power(0, none)
   network.set_power(0, :battery)
   expect network.catch_up(Set()) == [[2], [0], [0], [1]]
-}
-
-fn repeaters_of(outcome: Spread) -> List<Id> { outcome.repeats.map(repeat => repeat.repeater) }
-
-test "once the radios settle, a message reaches everyone on a willing two-way path" (seed: u32) {
-  var rng = random.new(seed), world = World.new(), network = Network.new(model.home_count)
-  stir(edit world, edit network, edit rng)
-  appointed = settle(edit network, edit rng)
-  for sender in homes().filter(home => world.is_on(home)) {
-    outcome = network.send(sender)
-    expect outcome.reached.has_all(
-      world.joined_to(sender, (from, to) => world.is_two_way(from, to))
-    )
-    expect outcome.repeats.all(repeat => appointed[repeat.heard_from].has(repeat.repeater))
-  }
-}
-
-test "while nothing fails, a message reaches everyone that it did before" (seed: u32) {
-  var rng = random.new(seed), world = World.new(), network = Network.new(model.home_count)
-  stir(edit world, edit network, edit rng)
-  _ = settle(edit network, edit rng)
-  senders = homes().filter(home => world.is_on(home))
-  joined = senders.map(sender => world.joined_to(sender, (from, to) => world.is_two_way(from, to)))
-  var order = homes()
-  for _ in 0..8 {
-    rng.shuffle(edit order)
-    for home in order {
-      if rng.below(8) == 0 { world.improve(edit network, edit rng) }
-      _ = network.greet(home)
-      for at, sender in senders { expect network.send(sender).reached.has_all(joined[at]) }
-    }
-  }
-}
-
-test "batteries that turn low cost nobody a message, even as links and radios are added" (
-  seed: u32,
-) {
-  var rng = random.new(seed), world = World.new(), network = Network.new(model.home_count)
-  stir(edit world, edit network, edit rng)
-  expect_no_loss_as_batteries_turn_low(edit world, edit network, edit rng)
-}
-
-fn expect_no_loss_as_batteries_turn_low(
-  edit world: World,
-  edit network: Network,
-  edit rng: random.Rng,
-) {
-  _ = settle(edit network, edit rng)
-  senders = homes().filter(home => world.is_on(home))
-  joined = senders.map(sender => world.joined_to(sender, (from, to) => world.is_two_way(from, to)))
-  var order = homes(), low = Set<Id>()
-  for round in 0..8 {
-    rng.shuffle(edit order)
-    for home in order {
-      if rng.below(4) == 0 { low.add(home) }
-      if round >= 2 and rng.below(8) == 0 { world.improve(edit network, edit rng) }
-      _ = network.greet(home, low.has(home))
-      for at, sender in senders { expect network.send(sender).reached.has_all(joined[at]) }
-    }
-  }
-}
-
-// It has more links and willing radios than `stir` leaves, so that favorites often matter.
-fn stir_with_favorites(edit world: World, edit network: Network, edit rng: random.Rng) {
-  stir(edit world, edit network, edit rng)
-  for _ in 0..12 { world.improve(edit network, edit rng) }
-  world.pick_favorites(edit network, edit rng)
-}
-
-test "a favorite keeps the rules, and only changes its own home's choice" (seed: u32) {
-  var rng = random.new(seed), world = World.new(), network = Network.new(model.home_count)
-  stir_with_favorites(edit world, edit network, edit rng)
-  rounds = draw_rounds(edit rng)
-  with_all = play(edit network, rounds)
-  expect_right_after(rounds, world, with_all)
-
-  network.favorites.retain((home, _) => home % 2 == 0)
-  with_half = play(edit network, rounds)
-  network.favorites.clear()
-  for home, usual in play(edit network, rounds) {
-    expect with_half[home] == if home % 2 == 0 { with_all[home] } else { usual }
-  }
-}
-
-test "favorites cost nobody a message, even as batteries turn low and links are added" (seed: u32) {
-  var rng = random.new(seed), world = World.new(), network = Network.new(model.home_count)
-  stir_with_favorites(edit world, edit network, edit rng)
-  expect_no_loss_as_batteries_turn_low(edit world, edit network, edit rng)
-}
-
-test "once a failed radio has missed a greeting, nobody relies on it who needn't" (seed: u32) {
-  var rng = random.new(seed), world = World.new(), network = Network.new(model.home_count)
-  stir_with_favorites(edit world, edit network, edit rng)
-  _ = network.catch_up(Set())
-  failed: Id = rng.below(model.home_count)
-  through_failed = homes().map(home => world.covered(home, [failed]))
-  world.powers[failed] = none
-  network.set_power(failed, none)
-
-  var low = Set<Id>()
-  for turn in 0..rounds_to_settle * model.home_count {
-    home = Id(turn % model.home_count)
-    if rng.below(3) == 0 { low.add(home) }
-    if network.greet(home, low.has(home)) is none or turn < failed { continue }
-    within_reach = Set.of(world.covered(home, homes()))
-    if within_reach.has_all(Set.of(through_failed[home])) {
-      expect network.send(home).reached.has_all(within_reach)
-    }
-  }
-}
-
-test "even with stale beliefs, only radios that flooding would use repeat, once each" (seed: u32) {
-  var rng = random.new(seed), world = World.new(), network = Network.new(model.home_count)
-  stir(edit world, edit network, edit rng)
-  for sender in homes().filter(home => world.is_on(home)) {
-    in_reach = world.joined_to(sender, (from, to) => world.hears(to, from))
-    flooded = network.flood(sender)
-    expect flooded.reached == in_reach
-    expect repeaters_of(flooded).sorted()
-      == in_reach.keys().filter(home => world.is_willing(home)).sorted()
-
-    outcome = network.send(sender)
-    repeated = repeaters_of(outcome)
-    expect Set.of(repeated).size == repeated.size
-    expect Set.of(repeaters_of(flooded)).has_all(Set.of(repeated))
-
-    heard = homes().filter(home => (repeated + [sender]).any(from => world.hears(home, from)))
-    expect outcome.reached == Set.of(heard.filter(home => home != sender))
-  }
-}
-
-fn settled_diamond() -> Network {
-  var network = diamond()
-  for _ in 0..rounds_to_settle { _ = greet_all(edit network, [0, 1, 2, 3]) }
-  network
-}
-
-test "one repeat does the work of three" {
-  var network = settled_diamond()
-  expect network.send(0)
-    == Spread { reached: Set.of([1, 2, 3]), repeats: [Repeat { repeater: 1, heard_from: 0 }] }
-  expect repeaters_of(network.flood(0)) == [1, 2, 3]
 }
 
 test "a radio that stays on while its power changes keeps what it knows" {
@@ -306,6 +81,13 @@ test "a radio that stays on while its power changes keeps what it knows" {
   }
 
   expect network.greet(0) == Frozen.of(expected)
+}
+
+test "one repeat does the work of three" {
+  var network = settled_diamond()
+  expect network.send(0)
+    == Spread { reached: Set.of([1, 2, 3]), repeats: [Repeat { repeater: 1, heard_from: 0 }] }
+  expect repeaters_of(network.flood(0)) == [1, 2, 3]
 }
 
 test "a repeater whose generator stops goes on repeating from its battery" {
@@ -334,4 +116,269 @@ test "each miss has its reason" {
 
   network.links.set(3, 2, :one_way)
   expect misses_from_0(edit network) == [(1, :off), (3, :out_of_reach)]
+}
+
+const home_count = 12
+
+// A network, and the model's account of its real links and power. Each change is made to both.
+type Trial { world: World, network: Network, rng: random.Rng }
+
+// Makes many changes with greetings between them, which leaves the radios with stale beliefs.
+fn Trial.stirred(seed: u32) -> Trial {
+  var trial = Trial {
+    world: World.new(home_count),
+    network: Network.new(home_count),
+    rng: random.new(seed),
+  }
+
+  for _ in 0..200 {
+    trial.change()
+    _ = trial.network.greet(trial.rng.below(home_count))
+  }
+
+  trial
+}
+
+// It has more links and willing radios than stirring leaves, so that favorites often matter.
+fn Trial.with_favorites(seed: u32) -> Trial {
+  var trial = Trial.stirred(seed)
+  for _ in 0..12 { trial.improve() }
+  trial.pick_favorites()
+  trial
+}
+
+fn Trial.set_power(edit self, home: Id, power: Power?) {
+  @world.powers[home] = power
+  @network.set_power(home, power)
+}
+
+fn Trial.set_link(edit self, from: Id, to: Id, link: links.Link) {
+  @world.set_link(from, to, link)
+  @network.links.set(from, to, link)
+}
+
+// Makes one random change.
+fn Trial.change(edit self) {
+  from = @rng.below(home_count)
+  to = @rng.below(home_count)
+  if from == to or @rng.below(4) == 0 {
+    power = model.draw_power(edit @rng)
+    @set_power(from, power)
+    return
+  }
+
+  link = model.draw_link(edit @rng)
+  @set_link(from, to, link)
+}
+
+// `change` seldom does this by chance.
+fn Trial.reverse_one_way_link(edit self) {
+  one_way = @world.one_way_links()
+  (from, to) = @rng.choice(one_way) else return
+  @set_link(to, from, :one_way)
+}
+
+// Makes a random change that takes nothing away: a radio is on and willing, or a link is two-way.
+fn Trial.improve(edit self) {
+  from = @rng.below(home_count)
+  to = @rng.below(home_count)
+  if from == to or @rng.below(2) == 0 {
+    power: Power? = if @rng.below(2) == 0 { :backup } else { :battery }
+    @set_power(from, power)
+    return
+  }
+
+  @set_link(from, to, :two_way)
+}
+
+// Gives each home a favorite among the radios that it hears, if there are any.
+fn Trial.pick_favorites(edit self) {
+  for home in @world.homes() {
+    heard = @world.homes().filter(other => @world.hears(home, other))
+    if @rng.choice(heard) is some(favorite) { @world.favorites[home] = favorite }
+  }
+
+  @network.favorites = @world.favorites
+}
+
+// The radios take their turns in a new order each round, as if their clocks drifted.
+fn Trial.draw_rounds(edit self) -> List<List<Id>> {
+  var order = @world.homes(), rounds = List<List<Id>>()
+  for _ in 0..rounds_to_settle {
+    @rng.shuffle(edit order)
+    rounds.push(order)
+  }
+
+  rounds
+}
+
+fn Trial.play(edit self, rounds: [List<Id>]) -> List<List<Id>> {
+  var appointed = List<List<Id>>()
+  for order in rounds { appointed = greet_all(edit @network, order) }
+  appointed
+}
+
+fn Trial.settle(edit self) -> List<List<Id>> {
+  rounds = @draw_rounds()
+  @play(rounds)
+}
+
+fn Trial.senders(self) -> List<Id> { @world.homes().filter(home => @world.is_on(home)) }
+
+// The homes that rule 6 promises a message from `sender`.
+fn Trial.promised(self, sender: Id) -> Set<Id> {
+  @world.joined_to(sender, (from, to) => @world.is_two_way(from, to))
+}
+
+// When the order changes, a neighbor that works is silent if it had no turn between a radio's last
+// two.
+fn Trial.expect_right_after(self, rounds: [List<Id>], appointed: [List<Id>]) {
+  for home, chosen in appointed {
+    gaps = rounds.join([]).split_where(greeter => greeter == home).map(gap => copy gap)
+    silent = @world.homes().filter(other => not gaps[gaps.size - 2].has(other))
+    @world.expect_right_repeaters(home, chosen, silent)
+  }
+}
+
+test "six rounds after any changes, the repeaters are right for the real links" (seed: u32) {
+  var trial = Trial.stirred(seed)
+  rounds = trial.draw_rounds()
+  appointed = trial.play(rounds)
+  trial.expect_right_after(rounds, appointed)
+
+  // In a steady order, nobody that works is silent.
+  for home, chosen in trial.play(rounds.last_items(1)) {
+    trial.world.expect_right_repeaters(home, chosen)
+  }
+}
+
+test "a favorite keeps the rules, and only changes its own home's choice" (seed: u32) {
+  var trial = Trial.with_favorites(seed)
+  rounds = trial.draw_rounds()
+  with_all = trial.play(rounds)
+  trial.expect_right_after(rounds, with_all)
+
+  trial.network.favorites.retain((home, _) => home % 2 == 0)
+  with_half = trial.play(rounds)
+  trial.network.favorites.clear()
+  for home, usual in trial.play(rounds) {
+    expect with_half[home] == if home % 2 == 0 { with_all[home] } else { usual }
+  }
+}
+
+// Says that the link was two-way at some point in `history`, or that it reversed twice. A link that
+// keeps reversing can carry every greeting both ways, and then no radio could tell.
+fn could_be_two_way(history: [World], a: Id, b: Id) -> Bool {
+  var directions =
+    history.filter(world => world.hears(a, b) or world.hears(b, a)).map(world => world.hears(a, b))
+  directions.dedup()
+  history.any(world => world.is_two_way(a, b)) or directions.size > 2
+}
+
+test "a one-way link never counts, however it appears, reverses or is cut" (seed: u32) {
+  var trial = Trial.stirred(seed)
+  _ = trial.settle()
+  var history: List<World> = [trial.world]
+  for _ in 0..10 {
+    if trial.rng.below(2) == 0 { trial.change() } else { trial.reverse_one_way_link() }
+
+    history.push(trial.world)
+    for _ in 0..trial.rng.below(2 * home_count) {
+      home = trial.rng.below(home_count)
+      greeting = trial.network.greet(home) else continue
+
+      // The first hop is to a repeater, and the second to a home that its greeting calls two-way.
+      for other in greeting.repeaters + greeting.two_way {
+        expect could_be_two_way(history, home, other)
+      }
+
+      for repeat in trial.network.send(home).repeats {
+        expect could_be_two_way(history, repeat.heard_from, repeat.repeater)
+      }
+    }
+  }
+}
+
+test "once the radios settle, a message reaches everyone on a willing two-way path" (seed: u32) {
+  var trial = Trial.stirred(seed)
+  appointed = trial.settle()
+  for sender in trial.senders() {
+    outcome = trial.network.send(sender)
+    expect outcome.reached.has_all(trial.promised(sender))
+    expect outcome.repeats.all(repeat => appointed[repeat.heard_from].has(repeat.repeater))
+  }
+}
+
+// Settles the radios and plays eight more rounds, in which nothing fails. After every greeting,
+// each message has to reach the homes that it was promised at the start.
+fn Trial.expect_no_loss(edit self, improves_from_round: Int, batteries_turn_low: Bool) {
+  _ = @settle()
+  senders = @senders()
+  promised = senders.map(sender => @promised(sender))
+  var order = @world.homes(), low = Set<Id>()
+  for round in 0..8 {
+    @rng.shuffle(edit order)
+    for home in order {
+      if batteries_turn_low and @rng.below(4) == 0 { low.add(home) }
+      if round >= improves_from_round and @rng.below(8) == 0 { @improve() }
+      _ = @network.greet(home, low.has(home))
+      for at, sender in senders { expect @network.send(sender).reached.has_all(promised[at]) }
+    }
+  }
+}
+
+test "while nothing fails, a message reaches everyone that it did before" (seed: u32) {
+  var trial = Trial.stirred(seed)
+  trial.expect_no_loss(improves_from_round: 0, batteries_turn_low: false)
+}
+
+test "batteries that turn low cost nobody a message, even as links and radios are added" (
+  seed: u32,
+) {
+  var trial = Trial.stirred(seed)
+  trial.expect_no_loss(improves_from_round: 2, batteries_turn_low: true)
+}
+
+test "favorites cost nobody a message, even as batteries turn low and links are added" (seed: u32) {
+  var trial = Trial.with_favorites(seed)
+  trial.expect_no_loss(improves_from_round: 2, batteries_turn_low: true)
+}
+
+test "once a failed radio has missed a greeting, nobody relies on it who needn't" (seed: u32) {
+  var trial = Trial.with_favorites(seed)
+  _ = trial.network.catch_up(Set())
+  failed: Id = trial.rng.below(home_count)
+  through_failed = trial.world.homes().map(home => trial.world.covered(home, [failed]))
+  trial.set_power(failed, none)
+
+  var low = Set<Id>()
+  for turn in 0..rounds_to_settle * home_count {
+    home = Id(turn % home_count)
+    if trial.rng.below(3) == 0 { low.add(home) }
+    if trial.network.greet(home, low.has(home)) is none or turn < failed { continue }
+    within_reach = Set.of(trial.world.covered(home, trial.world.homes()))
+    if within_reach.has_all(Set.of(through_failed[home])) {
+      expect trial.network.send(home).reached.has_all(within_reach)
+    }
+  }
+}
+
+test "even with stale beliefs, only radios that flooding would use repeat, once each" (seed: u32) {
+  var trial = Trial.stirred(seed)
+  for sender in trial.senders() {
+    in_reach = trial.world.joined_to(sender, (from, to) => trial.world.hears(to, from))
+    flooded = trial.network.flood(sender)
+    expect flooded.reached == in_reach
+    expect repeaters_of(flooded).sorted()
+      == in_reach.keys().filter(home => trial.world.is_willing(home)).sorted()
+
+    outcome = trial.network.send(sender)
+    repeated = repeaters_of(outcome)
+    expect Set.of(repeated).size == repeated.size
+    expect Set.of(repeaters_of(flooded)).has_all(Set.of(repeated))
+
+    heard = trial.world.homes()
+      .filter(home => (repeated + [sender]).any(from => trial.world.hears(home, from)))
+    expect outcome.reached == Set.of(heard.filter(home => home != sender))
+  }
 }
