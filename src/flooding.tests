@@ -3,7 +3,7 @@ import ./supply { Charge }
 // Bo is the only way from Ada to Cy, and each "hi" takes 14s.
 fn charges_after(events: Str) -> List<Charge?> {
   street = "home Ada backup\nhome Bo battery\nhome Cy battery\nlink Bo Ada Cy\ncharge Cy 1h"
-  power = run(scenario.parse("{street}\n{events}"), 1h).supplies
+  power = replay(scenario.parse("{street}\n{events}"), 1h).supplies
   [power.charge(1), power.charge(2)]
 }
 

@@ -143,6 +143,8 @@ pub fn Network.catch_up(edit self, low: Set<Id>) -> List<List<Id>> {
 // Returns none if the radio is off.
 pub fn Network.power(self, home: Id) -> Power? { @radios[home]?.power }
 
+pub fn Network.home_count(self) -> Size { @radios.size }
+
 // What the running radios know of their neighbors and have offered them, which is all that
 // greetings can change.
 pub fn Network.knowledge(self) -> List<(Map<Id, Neighbor>, Set<Id>)> {
@@ -256,79 +258,4 @@ fn Network.transmit(edit self, message: MessageId, transmitter: Id) -> Reception
   }
 
   reception
-}
-
-// Says where a message would get to if every willing radio repeated it once.
-pub fn Network.flood(self, sender: Id) -> Spread {
-  claim if @is_on(sender) { @is_flood(sender, result) }
-
-  @flood_with(sender, two_way_only: false, includes_unwilling: false)
-}
-
-fn Network.flood_with(self, sender: Id, two_way_only: Bool, includes_unwilling: Bool) -> Spread {
-  claim if @is_on(sender) and not two_way_only and not includes_unwilling {
-    @is_flood(sender, result)
-  }
-
-  spec is_plain = @is_on(sender) and not two_way_only and not includes_unwilling
-  var outcome = Spread {}, queue: List<Id> = [sender], turn = 0
-  while turn < queue.size {
-    invariant 0 <= turn <= queue.size and queue == outcome.transmitters(sender)
-    invariant every home in queue { home == sender or outcome.reached.has(home) }
-    invariant every home in outcome.reached { queue.has(home) or not @is_willing(home) }
-    invariant if is_plain { @is_chain(queue) }
-    invariant if is_plain { @is_reach_of(queue[..turn], sender, outcome.reached) }
-
-    transmitter = queue[turn]
-    newly_reached = @links.listeners_of(transmitter).filter(home => {
-      home != sender
-        and @power(home) is not none
-        and not outcome.reached.has(home)
-        and (not two_way_only or @links.carries(home, transmitter))
-    })
-
-    repeaters = newly_reached.filter(home => includes_unwilling or @power(home) != :unwilling)
-    outcome.reached.extend(newly_reached)
-    outcome.repeats.append(repeaters.map(repeater => Repeat { repeater, heard_from: transmitter }))
-    queue.append(repeaters)
-    turn += 1
-  }
-
-  outcome
-}
-
-// Why a home missed a message.
-pub table Miss     | explanation: Str {
-  off              | "radio is off"
-  not_caught_up    | "the radios hadn't caught up with a change"
-  one_way          | "beyond a one-way link"
-  beyond_unwilling | "beyond an unwilling radio"
-  out_of_reach     | "out of reach"
-}
-
-// Lists the homes that a message from `sender` didn't reach, each with the least that stood in
-// the way.
-pub fn Network.misses(self, sender: Id, reached: Set<Id>) -> List<(Id, Miss)> {
-  by_two_way = @flood_with(sender, two_way_only: true, includes_unwilling: false).reached
-  by_willing = @flood(sender).reached
-  by_anyone = @flood_with(sender, two_way_only: false, includes_unwilling: true).reached
-  var missed = List<(Id, Miss)>()
-  for home, running in @radios {
-    if home == sender or reached.has(home) { continue }
-    reason: Miss = if running is none {
-      :off
-    } else if by_two_way.has(home) {
-      :not_caught_up
-    } else if by_willing.has(home) {
-      :one_way
-    } else if by_anyone.has(home) {
-      :beyond_unwilling
-    } else {
-      :out_of_reach
-    }
-
-    missed.push((home, reason))
-  }
-
-  missed
 }

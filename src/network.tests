@@ -1,5 +1,6 @@
 // Examples on a diamond of four homes, and then random trials against the model.
 import random
+import ./flooding { flood }
 import ./model { World }
 
 // Has every radio greet once, in `order`, and returns each one's repeaters.
@@ -25,7 +26,7 @@ fn diamond() -> Network {
   network
 }
 
-fn settled_diamond() -> Network {
+pub fn settled_diamond() -> Network {
   var network = diamond()
   for _ in 0..rounds_to_settle { _ = greet_all(edit network, [0, 1, 2, 3]) }
   network
@@ -87,35 +88,13 @@ test "one repeat does the work of three" {
   var network = settled_diamond()
   expect network.send(0)
     == Spread { reached: Set.of([1, 2, 3]), repeats: [Repeat { repeater: 1, heard_from: 0 }] }
-  expect repeaters_of(network.flood(0)) == [1, 2, 3]
+  expect repeaters_of(flood(network, 0)) == [1, 2, 3]
 }
 
 test "a repeater whose generator stops goes on repeating from its battery" {
   var network = settled_diamond()
   network.set_power(1, :battery)
   expect network.send(0).repeats == [Repeat { repeater: 1, heard_from: 0 }]
-}
-
-fn misses_from_0(edit network: Network) -> List<(Id, Miss)> {
-  outcome = network.send(0)
-  network.misses(0, outcome.reached)
-}
-
-test "each miss has its reason" {
-  var network = settled_diamond()
-  expect misses_from_0(edit network) == []
-
-  network.set_power(1, none)
-  expect misses_from_0(edit network) == [(1, :off), (3, :not_caught_up)]
-
-  network.links.set(2, 3, :one_way)
-  expect misses_from_0(edit network) == [(1, :off), (3, :one_way)]
-
-  network.set_power(2, :unwilling)
-  expect misses_from_0(edit network) == [(1, :off), (3, :beyond_unwilling)]
-
-  network.links.set(3, 2, :one_way)
-  expect misses_from_0(edit network) == [(1, :off), (3, :out_of_reach)]
 }
 
 const home_count = 12
@@ -367,7 +346,7 @@ test "even with stale beliefs, only radios that flooding would use repeat, once 
   var trial = Trial.stirred(seed)
   for sender in trial.senders() {
     in_reach = trial.world.joined_to(sender, (from, to) => trial.world.hears(to, from))
-    flooded = trial.network.flood(sender)
+    flooded = flood(trial.network, sender)
     expect flooded.reached == in_reach
     expect repeaters_of(flooded).sorted()
       == in_reach.keys().filter(home => trial.world.is_willing(home)).sorted()

@@ -1,11 +1,9 @@
 // The terms that the network's claims are written in.
 part of network
 
-pub spec fn Network.home_count(self) -> Int { @radios.size }
-
 spec fn Network.is_on(self, home: Id) -> Bool { home < @radios.size and @radios[home] is not none }
 
-spec fn Network.is_willing(self, home: Id) -> Bool {
+pub spec fn Network.is_willing(self, home: Id) -> Bool {
   home < @radios.size and @radios[home] is some(running) and running.power != :unwilling
 }
 
@@ -55,13 +53,13 @@ spec fn Network.is_same_but_for_messages(self, other: Network) -> Bool {
 }
 
 // The radios that transmitted a message, in order.
-spec fn Spread.transmitters(self, sender: Id) -> [Id] {
+pub spec fn Spread.transmitters(self, sender: Id) -> [Id] {
   [sender] + @repeats.map(repeat => repeat.repeater)
 }
 
 // Says that nobody transmits twice, and that each after the first is willing and has heard an
 // earlier one.
-spec fn Network.is_chain(self, transmitters: [Id]) -> Bool {
+pub spec fn Network.is_chain(self, transmitters: [Id]) -> Bool {
   transmitters.all_distinct(home => home) and every at in 1..transmitters.size {
     @is_willing(transmitters[at])
       and any earlier in 0..at { @hears(transmitters[at], transmitters[earlier]) }
@@ -69,7 +67,7 @@ spec fn Network.is_chain(self, transmitters: [Id]) -> Bool {
 }
 
 // Says that `reached` is just the homes that hear one of the transmitters, apart from the sender.
-spec fn Network.is_reach_of(self, transmitters: [Id], sender: Id, reached: Set<Id>) -> Bool {
+pub spec fn Network.is_reach_of(self, transmitters: [Id], sender: Id, reached: Set<Id>) -> Bool {
   every home: Id {
     reached.has(home) == (home != sender and any from in transmitters { @hears(home, from) })
   }
@@ -79,13 +77,6 @@ spec fn Network.is_reach_of(self, transmitters: [Id], sender: Id, reached: Set<I
 pub spec fn Network.is_possible(self, sender: Id, spread: Spread) -> Bool {
   @is_chain(spread.transmitters(sender))
     and @is_reach_of(spread.transmitters(sender), sender, spread.reached)
-}
-
-// Says that every willing radio that the message reached has repeated it, too.
-pub spec fn Network.is_flood(self, sender: Id, spread: Spread) -> Bool {
-  @is_possible(sender, spread) and every home in spread.reached {
-    spread.transmitters(sender).has(home) or not @is_willing(home)
-  }
 }
 
 spec fn Network.is_two_way(self, a: Id, b: Id) -> Bool { @hears(a, b) and @hears(b, a) }

@@ -2,7 +2,7 @@
 import printf
 import unicode
 import ./airtime
-import ./network { Miss }
+import ./misses { Miss }
 import ./radio { Power }
 import ./repeaters { Id }
 import ./scenario { Home, LinkChange }

@@ -1,7 +1,8 @@
 // Plays a scenario on the network, and records what happens.
 import ./airtime
 import ./flooding
-import ./network { Miss, Network, Repeat, Spread }
+import ./misses { Miss }
+import ./network { Network, Repeat, Spread }
 import ./radio { Power }
 import ./repeaters { Id }
 import ./scenario { Action, LinkChange, Scenario }
@@ -69,7 +70,7 @@ pub fn run(plan: Scenario, interval: Interval, low_at: LowMark) -> History {
 // Flooding is only played if there's a battery to compare. Otherwise the same radios would be on.
 fn History.add_flooding(edit self, plan: Scenario, low_at: LowMark, charged: [(Id, Charge)]) {
   if charged.is_empty() { return }
-  flooded = flooding.run(plan, low_at)
+  flooded = flooding.replay(plan, low_at)
   @reach_from_start = flooded.reached
   @batteries = charged.map(((home, at_end)) => Battery {
     home,
@@ -307,13 +308,13 @@ fn Simulation.deliver(edit self, sender: Id, text: Str) -> Delivery {
   // Both count every transmission, the first included.
   claim result.by_repeaters.bytes == (1 + result.repeats.size) * airtime.message_bytes(text)
   claim result.by_flooding.bytes
-    == (1 + (old @network).flood(sender).repeats.size) * airtime.message_bytes(text)
+    == (1 + flooding.flood(old @network, sender).repeats.size) * airtime.message_bytes(text)
 
-  flood = @network.flood(sender)
+  flood = flooding.flood(@network, sender)
   spread = @network.send(sender)
-  proof network.flooding_repeats_most(old @network, sender, spread, flood)
+  proof flooding.flooding_repeats_most(old @network, sender, spread, flood)
   Delivery {
-    misses: @network.misses(sender, spread.reached),
+    misses: misses.explain(@network, sender, spread.reached, flood.reached),
     by_repeaters: @tally(spread, text),
     by_flooding: @tally(flood, text),
     repeats: spread.repeats,
