@@ -6,7 +6,7 @@ spec fn Network.is_served(self, home: Id, transmitters: [Id]) -> Bool {
   transmitters.has(home) or any from in transmitters { @is_two_way(from, home) }
 }
 
-// A willing radio may be asked to repeat and stay silent, because an earlier copy decided it. Its
+// A willing radio may be asked to repeat and not do so, because an earlier copy decided it. Its
 // neighbors are still served, since they're within two hops of that earlier transmitter.
 proof fn two_hops_are_served(network: Network, transmitters: [Id], turn: Int) {
   require network.is_caught_up() and network.are_requests_met(transmitters, transmitters.size)

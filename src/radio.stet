@@ -1,6 +1,6 @@
 // The rules that each radio follows. A radio knows nothing but what it has heard, and has no clock
 // apart from its own greetings.
-import ./repeaters { Candidate, Id, Source }
+import ./repeaters { Candidate, Id, Kind }
 
 // A neighbor is forgotten when it has missed this many greetings in a row.
 pub const missed_greetings_limit = 3
@@ -35,9 +35,9 @@ pub data Neighbor {
   is_behind: Bool = false,  // This radio has offered to reach more homes since then.
 }
 
-// What it would repeat on, if it's willing. This is asked as a radio greets, when those that it has
-// heard since its previous greeting have an age of 1.
-fn Neighbor.source(self) -> Source {
+// This is asked as a radio greets, when those that it has heard since its previous greeting have an
+// age of 1.
+fn Neighbor.kind(self) -> Kind {
   if @age > 1 { return :silent }
   if @greeting.power == :backup { return :backup }
   if @greeting.is_low { :low_battery } else { :battery }
@@ -145,9 +145,9 @@ pub fn Radio.hear_greeting(edit self, greeting: Frozen<Greeting>) {
   @neighbors[greeting.sender] = Neighbor { greeting, age: 0 }
 }
 
-// Call this once in each round. It forgets the neighbors that have gone quiet, and chooses the
-// repeaters again from those that are left. `is_low` is whether it's on a low battery, which only
-// matters to its neighbors' choices. `favorite` only matters to its own.
+// Call this once in each round. It forgets the neighbors that have missed too many greetings, and
+// chooses the repeaters again from those that are left. `is_low` is whether it's on a low battery,
+// which only matters to its neighbors' choices. `favorite` only matters to its own.
 pub fn Radio.greet(edit self, is_low: Bool = false, favorite: Id? = none) -> Greeting {
   claim every other: Id {
     @neighbors.has(other)
@@ -247,8 +247,8 @@ fn Radio.greeting(self, is_low: Bool, favorite: Id?) -> Greeting {
     if @covers(neighbor, home) { repeaters.is_covered(home, chosen) }
   }
 
-  prove every home: Id, source: Source {
-    if source != :backup and repeaters.is_beyond_better(home, source, candidates) {
+  prove every home: Id, kind: Kind {
+    if kind != :backup and repeaters.is_beyond_better(home, kind, candidates) {
       @is_beyond_backup(home)
     }
   }
@@ -320,10 +320,10 @@ fn Radio.answers_me(self, other: Id) -> Bool {
 spec fn Radio.is_described_by(self, candidate: Candidate) -> Bool {
   @is_two_way(candidate.id)
     and @neighbors[candidate.id].greeting.power != :unwilling
-    and (candidate.source == :silent) == @is_silent(candidate.id)
-    and (candidate.source == :silent
-      or ((candidate.source == :backup) == @has_backup(candidate.id)
-        and (candidate.source == :low_battery) == @is_low(candidate.id)))
+    and (candidate.kind == :silent) == @is_silent(candidate.id)
+    and (candidate.kind == :silent
+      or ((candidate.kind == :backup) == @has_backup(candidate.id)
+        and (candidate.kind == :low_battery) == @is_low(candidate.id)))
     and every home: Id { candidate.reaches.has(home) == @covers(candidate.id, home) }
 }
 
@@ -341,7 +341,7 @@ fn Radio.candidates(self, two_way: [Id]) -> List<Candidate> {
     neighbor = @neighbors[id]
     Candidate {
       id,
-      source: neighbor.source(),
+      kind: neighbor.kind(),
       reaches: neighbor.greeting.two_way.filter(home => home != @id and not nearby.has(home)),
     }
   })

@@ -4,17 +4,17 @@ part repeaters_lemmas
 // A radio's number, which is also its home's.
 pub type Id = Size
 
-// What a neighbor would repeat on, from the least preferred to the most. One that's silent may have
-// no power at all, whatever it last said.
-pub table Source | rank: Int {
-  silent         | 0
-  low_battery    | 1
-  battery        | 2
-  backup         | 3
+// The kinds of neighbor, from the least preferred to the most. One that's silent may have no power
+// at all, whatever it last said.
+pub table Kind | rank: Int {
+  silent       | 0
+  low_battery  | 1
+  battery      | 2
+  backup       | 3
 }
 
 // A neighbor that could repeat, and the homes two hops away that it would reach.
-pub data Candidate { id: Id, source: Source, reaches: List<Id> }
+pub data Candidate { id: Id, kind: Kind, reaches: List<Id> }
 
 pub spec fn is_covered(home: Id, chosen: [Candidate]) -> Bool {
   any repeater in chosen { repeater.reaches.has(home) }
@@ -25,19 +25,19 @@ pub spec fn depends_on(home: Id, chosen: [Candidate], at: Int) -> Bool {
   every other in 0..chosen.size { chosen[other].reaches.has(home) == (other == at) }
 }
 
-// Says that no candidate that's preferred to `source` reaches `home`.
-pub spec fn is_beyond_better(home: Id, source: Source, candidates: [Candidate]) -> Bool {
+// Says that no candidate that's preferred to `kind` reaches `home`.
+pub spec fn is_beyond_better(home: Id, kind: Kind, candidates: [Candidate]) -> Bool {
   every candidate in candidates {
-    not (candidate.source.rank > source.rank and candidate.reaches.has(home))
+    not (candidate.kind.rank > kind.rank and candidate.reaches.has(home))
   }
 }
 
-// Says that `favorite` has the same source as the repeater at `at`, and that the same homes would
+// Says that `favorite` is of the same kind as the repeater at `at`, and that the same homes would
 // be covered with it in that one's place.
 spec fn could_replace(favorite: Candidate, chosen: [Candidate], at: Int) -> Bool {
   0 <= at < chosen.size
     and chosen[at].id != favorite.id
-    and chosen[at].source == favorite.source
+    and chosen[at].kind == favorite.kind
     and every home in chosen[at].reaches {
       favorite.reaches.has(home) or not depends_on(home, chosen, at)
     }
@@ -51,19 +51,19 @@ spec fn gives_way(favorite: Candidate, chosen: [Candidate], at: Int) -> Bool {
 }
 
 // Says that `chosen` has `favorite` and not the usual repeater at `at`, and that any other newcomer
-// has a better source than the favorite.
+// is of a better kind than the favorite.
 spec fn has_swapped(chosen: [Candidate], usual: [Candidate], favorite: Candidate, at: Int) -> Bool {
   0 <= at < usual.size
     and chosen.has(favorite)
     and not chosen.has(usual[at])
     and every repeater in chosen {
-      repeater == favorite or usual.has(repeater) or repeater.source.rank > favorite.source.rank
+      repeater == favorite or usual.has(repeater) or repeater.kind.rank > favorite.kind.rank
     }
 }
 
 // Returns candidates that cover all the homes that any of them reaches, with none to spare. Each is
-// only chosen for a home that's beyond the rest of the choice, and beyond all those with a better
-// source of power. Within those rules, `favorite` takes the place of one of the usual choice.
+// only chosen for a home that's beyond the rest of the choice, and beyond all those of a better
+// kind. Within those rules, `favorite` takes the place of one of the usual choice.
 pub fn choose(candidates: [Candidate], favorite: Id? = none) -> List<Candidate> {
   proved require candidates.all_distinct(candidate => candidate.id)
   claim every repeater in result { candidates.has(repeater) }
@@ -73,7 +73,7 @@ pub fn choose(candidates: [Candidate], favorite: Id? = none) -> List<Candidate> 
 
   claim every at in 0..result.size {
     any home in result[at].reaches {
-      depends_on(home, result, at) and is_beyond_better(home, result[at].source, candidates)
+      depends_on(home, result, at) and is_beyond_better(home, result[at].kind, candidates)
     }
   }
 
@@ -111,7 +111,7 @@ fn usual_choice(candidates: [Candidate]) -> List<Candidate> {
   choose_from_shortlist(candidates, shortlist(candidates))
 }
 
-// The repeater that gives way to `favorite`, if any does. One with a better source never does,
+// The repeater that gives way to `favorite`, if any does. One of a better kind never does,
 // since sparing batteries outranks a favorite.
 fn place_for(favorite: Candidate, chosen: [Candidate]) -> Id? {
   claim match result {
@@ -123,7 +123,7 @@ fn place_for(favorite: Candidate, chosen: [Candidate]) -> Id? {
   covered_anyway.extend(favorite.reaches)
   replaceable = chosen.filter(repeater => {
     repeater.id != favorite.id
-      and repeater.source == favorite.source
+      and repeater.kind == favorite.kind
       and repeater.reaches.all(home => covered_anyway.has(home))
   })
 
@@ -156,26 +156,26 @@ fn homes_shared(chosen: [Candidate]) -> Set<Id> {
   shared
 }
 
-// The rules of `choose` hold whoever is on the shortlist. It only decides among equal sources, and
+// The rules of `choose` hold whoever is on the shortlist. It only decides within a kind, and
 // after that the lowest id goes last, since that's the most preferred place.
 fn choose_from_shortlist(candidates: [Candidate], listed: Set<Id>) -> List<Candidate> {
   claim is_right_choice(result, candidates) and prefers_listed(result, candidates, listed)
 
   drop_redundant(
     candidates.sorted_by(
-      candidate => (candidate.source.rank, Int(listed.has(candidate.id)), -candidate.id)
+      candidate => (candidate.kind.rank, Int(listed.has(candidate.id)), -candidate.id)
     )
   )
 }
 
-// Guesses at a small cover, since finding the smallest takes exponential time. The worst source
+// Guesses at a small cover, since finding the smallest takes exponential time. The worst kind
 // comes first, for the homes that only it reaches, so that a better one is only asked for the rest.
 fn shortlist(candidates: [Candidate]) -> Set<Id> {
-  by_source = Source.all.map(source => candidates.filter(candidate => candidate.source == source))
-  var homes_by_source = by_source.map(homes_reached), needed = List<Candidate>()
-  for peers in by_source {
-    var homes = homes_by_source.remove(0)
-    for reached_by_better in homes_by_source { homes.remove_all(reached_by_better) }
+  by_kind = Kind.all.map(kind => candidates.filter(candidate => candidate.kind == kind))
+  var homes_by_kind = by_kind.map(homes_reached), needed = List<Candidate>()
+  for peers in by_kind {
+    var homes = homes_by_kind.remove(0)
+    for reached_by_better in homes_by_kind { homes.remove_all(reached_by_better) }
     if homes.is_empty() { continue }
     homes.remove_all(homes_reached(needed))
     needed.append(greedy_cover(peers, homes))
@@ -216,9 +216,7 @@ fn greedy_cover(candidates: [Candidate], take homes: Set<Id>) -> List<Candidate>
 // So the later a candidate comes, the more it's preferred.
 fn drop_redundant(candidates: [Candidate]) -> List<Candidate> {
   require every later in 0..candidates.size {
-    every earlier in 0..later {
-      candidates[earlier].source.rank <= candidates[later].source.rank
-    }
+    every earlier in 0..later { candidates[earlier].kind.rank <= candidates[later].kind.rank }
   }
 
   claim every repeater in result { candidates.has(repeater) }
@@ -228,7 +226,7 @@ fn drop_redundant(candidates: [Candidate]) -> List<Candidate> {
 
   claim every at in 0..result.size {
     any home in result[at].reaches {
-      depends_on(home, result, at) and is_beyond_better(home, result[at].source, candidates)
+      depends_on(home, result, at) and is_beyond_better(home, result[at].kind, candidates)
     }
   }
 
@@ -248,7 +246,7 @@ fn drop_redundant(candidates: [Candidate]) -> List<Candidate> {
         last_chance.has(home)
           and last_chance[home] < at
           and depends_on(home, kept, index)
-          and is_beyond_better(home, kept[index].source, candidates)
+          and is_beyond_better(home, kept[index].kind, candidates)
           and is_last_to_reach(home, kept[index], candidates)
       }
     }

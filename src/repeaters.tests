@@ -1,15 +1,13 @@
 import random
 
-fn backup(id: Id, take reaches: List<Id>) -> Candidate {
-  Candidate { id, source: :backup, reaches }
-}
+fn backup(id: Id, take reaches: List<Id>) -> Candidate { Candidate { id, kind: :backup, reaches } }
 
 fn battery(id: Id, take reaches: List<Id>) -> Candidate {
-  Candidate { id, source: :battery, reaches }
+  Candidate { id, kind: :battery, reaches }
 }
 
 fn low(id: Id, take reaches: List<Id>) -> Candidate {
-  Candidate { id, source: :low_battery, reaches }
+  Candidate { id, kind: :low_battery, reaches }
 }
 
 fn chosen_ids(candidates: [Candidate], favorite: Id? = none) -> List<Id> {
@@ -112,11 +110,11 @@ fn union_of(candidates: [Candidate]) -> Set<Id> {
 }
 
 test "the choice covers everyone, and no longer does if anyone is removed" (
-  neighbors: List<(Source, List<FewHomes>)>,
+  neighbors: List<(Kind, List<FewHomes>)>,
 ) {
   var candidates = List<Candidate>()
-  for id, (source, homes) in neighbors {
-    candidates.push(Candidate { id, source, reaches: homes.map(home => Id(home)) })
+  for id, (kind, homes) in neighbors {
+    candidates.push(Candidate { id, kind, reaches: homes.map(home => Id(home)) })
   }
 
   chosen = choose(candidates)
@@ -127,8 +125,8 @@ test "the choice covers everyone, and no longer does if anyone is removed" (
 }
 
 test "a favorite takes the place of a repeater that does the same job" {
-  source = each(Source.all)
-  candidates = [1, 2, 3].map(id => Candidate { id, source, reaches: [10] })
+  kind = each(Kind.all)
+  candidates = [1, 2, 3].map(id => Candidate { id, kind, reaches: [10] })
   favorite: Id = each(1, 2, 3)
   expect chosen_ids(candidates, favorite) == [favorite]
 }
@@ -148,13 +146,13 @@ test "of several repeaters that a favorite could replace, the latest gives way" 
   expect chosen_ids(candidates) == [1, 2] and chosen_ids(candidates, 3) == [1, 3]
 }
 
-test "a favorite never replaces a repeater with better power" {
+test "a favorite never replaces a repeater of a better kind" {
   expect chosen_ids([backup(1, [10]), battery(2, [10])], 2) == [1]
   expect chosen_ids([backup(1, [10]), low(2, [10])], 2) == [1]
   expect chosen_ids([battery(1, [10]), low(2, [10])], 2) == [1]
 }
 
-test "an earlier repeater gives way if the latest has better power than the favorite" {
+test "an earlier repeater gives way if the latest is of a better kind than the favorite" {
   candidates = [battery(1, [10, 11]), backup(2, [11, 12]), battery(3, [10, 12])]
   expect chosen_ids(candidates) == [1, 2] and chosen_ids(candidates, 3) == [2, 3]
 }
@@ -170,30 +168,30 @@ test "a repeater that the favorite leaves with nothing to do goes too" {
   expect chosen_ids(candidates) == [1, 2, 3] and chosen_ids(candidates, 4) == [2, 4]
 }
 
-test "a repeater is spared if better power reaches the homes that the favorite leaves it" {
-  (source, better) = each((Source.battery, Source.backup), (Source.low_battery, Source.battery))
+test "a repeater is spared if a better kind reaches the homes that the favorite leaves it" {
+  (kind, better) = each((Kind.battery, Kind.backup), (Kind.low_battery, Kind.battery))
   candidates = [
-    Candidate { id: 1, source, reaches: [10, 11, 12, 13, 16] },
-    Candidate { id: 2, source, reaches: [10, 11, 14] },
-    Candidate { id: 3, source, reaches: [12, 15] },
-    Candidate { id: 4, source, reaches: [12, 13, 15] },
-    Candidate { id: 5, source, reaches: [14] },
-    Candidate { id: 6, source: better, reaches: [16] },
+    Candidate { id: 1, kind, reaches: [10, 11, 12, 13, 16] },
+    Candidate { id: 2, kind, reaches: [10, 11, 14] },
+    Candidate { id: 3, kind, reaches: [12, 15] },
+    Candidate { id: 4, kind, reaches: [12, 13, 15] },
+    Candidate { id: 5, kind, reaches: [14] },
+    Candidate { id: 6, kind: better, reaches: [16] },
   ]
   expect chosen_ids(candidates) == [1, 2, 3] and chosen_ids(candidates, 4) == [2, 4, 6]
 }
 
-// Most of them share a source, so that they can stand in for each other.
+// Most of them are of one kind, so that they can stand in for each other.
 fn draw_candidates(edit rng: random.Rng) -> List<Candidate> {
-  common = Source.all[rng.below(Source.all.size)]
+  common = Kind.all[rng.below(Kind.all.size)]
   List.filled_by(10, id => Candidate {
     id,
-    source: if rng.below(4) == 0 { Source.all[rng.below(Source.all.size)] } else { common },
+    kind: if rng.below(4) == 0 { Kind.all[rng.below(Kind.all.size)] } else { common },
     reaches: Set.of(List.filled_by(rng.below(7), _ => Id(10 + rng.below(10)))).keys(),
   })
 }
 
-test "a favorite makes just the ticket's swap, wherever the rules allow it" (seed: u32) {
+test "a favorite replaces one repeater and no more, wherever the rules allow it" (seed: u32) {
   var rng = random.new(seed)
   candidates = draw_candidates(edit rng)
   usual = chosen_ids(candidates)
@@ -201,11 +199,11 @@ test "a favorite makes just the ticket's swap, wherever the rules allow it" (see
     chosen = chosen_ids(candidates, favorite.id)
     expect keeps_rules(chosen, candidates)
 
-    // A swap for a repeater on other power always breaks a rule.
+    // A swap for a repeater of another kind always breaks a rule.
     var replaced: Id? = none
     for repeater in usual {
       swapped = with_swap(usual, repeater, favorite.id)
-      if candidates[repeater].source != favorite.source {
+      if candidates[repeater].kind != favorite.kind {
         expect not keeps_rules(swapped, candidates)
       } else if covers_all(swapped, candidates) {
         replaced = repeater
@@ -220,7 +218,7 @@ test "a favorite makes just the ticket's swap, wherever the rules allow it" (see
     wanted = with_swap(usual, latest, favorite.id)
     expect chosen == wanted or not keeps_rules(wanted, candidates)
     expect chosen.has(favorite.id)
-    expect chosen.all(id => wanted.has(id) or candidates[id].source.rank > favorite.source.rank)
+    expect chosen.all(id => wanted.has(id) or candidates[id].kind.rank > favorite.kind.rank)
   }
 }
 
@@ -235,7 +233,7 @@ fn covers_all(chosen: [Id], candidates: [Candidate]) -> Bool {
 // Rules 1, 3 and 4, where each candidate's id is its position.
 fn keeps_rules(chosen: [Id], candidates: [Candidate]) -> Bool {
   covers_all(chosen, candidates) and chosen.all(id => {
-    better = candidates.filter(other => other.source.rank > candidates[id].source.rank)
+    better = candidates.filter(other => other.kind.rank > candidates[id].kind.rank)
     not covers_all(chosen.filter(other => other != id) + better.map(other => other.id), candidates)
   })
 }

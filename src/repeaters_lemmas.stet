@@ -9,7 +9,7 @@ spec fn is_right_choice(chosen: [Candidate], candidates: [Candidate]) -> Bool {
     })
     and every at in 0..chosen.size {
       any home in chosen[at].reaches {
-        depends_on(home, chosen, at) and is_beyond_better(home, chosen[at].source, candidates)
+        depends_on(home, chosen, at) and is_beyond_better(home, chosen[at].kind, candidates)
       }
     }
 }
@@ -25,23 +25,23 @@ spec fn is_last_to_reach(home: Id, repeater: Candidate, candidates: [Candidate])
 // Says that no listed candidate with at least this rank reaches `home`.
 spec fn is_beyond_listed(home: Id, rank: Int, candidates: [Candidate], listed: Set<Id>) -> Bool {
   every candidate in candidates {
-    not (listed.has(candidate.id) and candidate.source.rank >= rank and candidate.reaches.has(home))
+    not (listed.has(candidate.id) and candidate.kind.rank >= rank and candidate.reaches.has(home))
   }
 }
 
-// Says that a repeater that isn't listed was chosen for a home that the listed ones only reach on
-// worse sources, if at all.
+// Says that a repeater that isn't listed was chosen for a home that no listed candidate reaches,
+// unless it's of a worse kind.
 spec fn prefers_listed(chosen: [Candidate], candidates: [Candidate], listed: Set<Id>) -> Bool {
   every at in 0..chosen.size {
     listed.has(chosen[at].id) or any home in chosen[at].reaches {
       depends_on(home, chosen, at)
-        and is_beyond_listed(home, chosen[at].source.rank, candidates, listed)
+        and is_beyond_listed(home, chosen[at].kind.rank, candidates, listed)
     }
   }
 }
 
 spec fn are_listed_below(rank: Int, chosen: [Candidate], listed: Set<Id>) -> Bool {
-  every repeater in chosen { repeater.source.rank >= rank or listed.has(repeater.id) }
+  every repeater in chosen { repeater.kind.rank >= rank or listed.has(repeater.id) }
 }
 
 // Says that `listed` is the usual choice, with `favorite` in place of the repeater at `at`.
@@ -52,8 +52,8 @@ spec fn is_swap(listed: Set<Id>, usual: [Candidate], favorite: Candidate, at: In
   }
 }
 
-// Up to the favorite's source, nobody is chosen who isn't listed. For if that holds of one source,
-// its usual repeaters are all still needed, and so they leave no home for the next source up.
+// Up to the favorite's kind, nobody is chosen who isn't listed. For if that holds of one kind,
+// its usual repeaters are all still needed, and so they leave no home for the next kind up.
 proof fn swap_is_kept(
   candidates: [Candidate],
   usual: [Candidate],
@@ -79,15 +79,15 @@ proof fn swap_is_kept(
     }
   }
 
-  prove every rank in 0..=favorite.source.rank {
+  prove every rank in 0..=favorite.kind.rank {
     if are_listed_below(rank, chosen, listed) { are_listed_below(rank + 1, chosen, listed) }
   } by {
-    prove every repeater in usual { repeater.source.rank >= rank or chosen.has(repeater) }
+    prove every repeater in usual { repeater.kind.rank >= rank or chosen.has(repeater) }
   }
 
-  // The induction starts below the worst source.
+  // The induction starts below the worst kind.
   prove are_listed_below(0, chosen, listed)
 
   // It ends with the favorite's.
-  prove are_listed_below(favorite.source.rank + 1, chosen, listed)
+  prove are_listed_below(favorite.kind.rank + 1, chosen, listed)
 }
