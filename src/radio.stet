@@ -1,5 +1,7 @@
 // The rules that each radio follows. A radio knows nothing but what it has heard, and has no clock
 // apart from its own greetings.
+part radio_terms, radio_lemmas
+
 import ./repeaters { Candidate, Id, Kind }
 
 // A neighbor is forgotten when it has missed this many greetings in a row.
@@ -57,85 +59,6 @@ pub type Radio {
 
 pub fn Radio.new(id: Id, power: Power) -> Radio { Radio { id, power } }
 
-// Says that this is `other`, with all that it knows and has decided, but perhaps on other power.
-pub spec fn Radio.is_same_but_for_power(self, other: Radio) -> Bool {
-  identical(self, Radio { ..other, power: @power })
-}
-
-pub spec fn Radio.has_decided(self, message: MessageId) -> Bool { @decided.has(message) }
-
-// Says that this radio hears `other`, whose last greeting says that it knows so.
-pub spec fn Radio.is_two_way(self, other: Id) -> Bool {
-  @neighbors.get(other) is some(neighbor)
-    and (neighbor.greeting.unconfirmed.has(@id) or neighbor.greeting.two_way.has(@id))
-}
-
-// Says that `other` has appointed this radio, or left it out knowing all the homes that it reaches.
-pub spec fn Radio.was_considered_by(self, other: Id) -> Bool {
-  @is_two_way(other)
-    and (@neighbors[other].greeting.repeaters.has(@id)
-      or (@neighbors[other].greeting.two_way.has(@id) and not @neighbors[other].is_behind))
-}
-
-// Says that `home` is two hops away, and that `repeater` is willing and has two-way links to both
-// this radio and `home`.
-pub spec fn Radio.covers(self, repeater: Id, home: Id) -> Bool {
-  @is_two_way(repeater)
-    and @neighbors[repeater].greeting.power != :unwilling
-    and @neighbors[repeater].greeting.two_way.has(home)
-    and home != @id
-    and not @is_two_way(home)
-}
-
-// Says that the repeater at `at` covers `home`, and that no other does.
-spec fn Radio.depends_on(self, home: Id, appointed: [Id], at: Int) -> Bool {
-  every other in 0..appointed.size { @covers(appointed[other], home) == (other == at) }
-}
-
-// Says, as a radio greets, that it has heard no greeting from `other` since its own previous one.
-// By then, the age counts the greeting that it's making.
-spec fn Radio.is_silent(self, other: Id) -> Bool {
-  @neighbors.get(other) is some(neighbor) and neighbor.age >= 2
-}
-
-spec fn Radio.is_beyond_all_but_silent(self, home: Id) -> Bool {
-  every other: Id { @is_silent(other) or not @covers(other, home) }
-}
-
-spec fn Radio.has_backup(self, other: Id) -> Bool {
-  @neighbors.get(other) is some(neighbor) and neighbor.greeting.power == :backup
-}
-
-spec fn Radio.is_beyond_backup(self, home: Id) -> Bool {
-  every other: Id {
-    @is_silent(other) or not (@has_backup(other) and @covers(other, home))
-  }
-}
-
-spec fn Radio.is_low(self, other: Id) -> Bool {
-  @neighbors.get(other) is some(neighbor) and neighbor.greeting.is_low and not @has_backup(other)
-}
-
-spec fn Radio.is_beyond_all_but_low(self, home: Id) -> Bool {
-  every other: Id {
-    @is_silent(other) or @is_low(other) or not @covers(other, home)
-  }
-}
-
-// Says that `greeting` passes on what this radio knows, and has repeaters that cover what they can.
-pub spec fn Radio.could_say(self, greeting: Greeting) -> Bool {
-  greeting.sender == @id
-    and greeting.power == @power
-    and (every other: Id { greeting.two_way.has(other) == @is_two_way(other) })
-    and (every other: Id { greeting.answers(other) == @is_listed_by(other) })
-    and (every other: Id { greeting.lists(other) == @neighbors.has(other) })
-    and every neighbor: Id, home: Id {
-      if @covers(neighbor, home) {
-        any repeater in greeting.repeaters { @covers(repeater, home) }
-      }
-    }
-}
-
 pub fn Radio.hear_greeting(edit self, greeting: Frozen<Greeting>) {
   claim @neighbors.get(greeting.sender) == Neighbor { greeting, age: 0 }
   claim every other: Id {
@@ -179,52 +102,12 @@ pub fn Radio.greet(edit self, is_low: Bool = false, favorite: Id? = none) -> Gre
 
 fn Radio.greeting(self, is_low: Bool, favorite: Id?) -> Greeting {
   claim result.sender == @id and result.power == @power and result.is_low == is_low
-  claim every other: Id { result.two_way.has(other) == @is_two_way(other) }
-  claim every other: Id {
-    result.unconfirmed.has(other) == (@is_listed_by(other) and not @is_two_way(other))
-  }
-
-  claim every other: Id {
-    result.one_way.has(other) == (@neighbors.has(other) and not @is_listed_by(other))
-  }
-
-  // Every home that a neighbor could cover is covered.
-  claim every neighbor: Id, home: Id {
-    if @covers(neighbor, home) {
-      any repeater in result.repeaters { @covers(repeater, home) }
-    }
-  }
-
-  // Each repeater covers a home that no other does.
-  claim every at in 0..result.repeaters.size {
-    any home: Id { @depends_on(home, result.repeaters, at) }
-  }
-
-  // If it's on a battery, one such home is beyond all with backup power that aren't silent, too.
-  claim every at in 0..result.repeaters.size {
-    @has_backup(result.repeaters[at]) or any home: Id {
-      @depends_on(home, result.repeaters, at) and @is_beyond_backup(home)
-    }
-  }
-
-  // If its battery is low, one such home is beyond every willing neighbor that isn't low or silent.
-  claim every at in 0..result.repeaters.size {
-    not @is_low(result.repeaters[at]) or any home: Id {
-      @depends_on(home, result.repeaters, at) and @is_beyond_all_but_low(home)
-    }
-  }
-
-  // If it's silent, one such home is beyond every willing neighbor that isn't.
-  claim every at in 0..result.repeaters.size {
-    not @is_silent(result.repeaters[at]) or any home: Id {
-      @depends_on(home, result.repeaters, at) and @is_beyond_all_but_silent(home)
-    }
-  }
+  claim @has_right_lists(result)
+  claim @covers_all(result.repeaters)
+  claim @needs_each(result.repeaters)
 
   // Nobody is appointed who has refused, or who isn't known to hear the appointment.
-  claim every repeater in result.repeaters {
-    @is_two_way(repeater) and @neighbors[repeater].greeting.power != :unwilling
-  }
+  claim every repeater in result.repeaters { @could_appoint(repeater) }
 
   heard = @neighbors.keys().sorted()
   one_way = heard.filter(other => not @is_listed_by(other))
@@ -233,38 +116,7 @@ fn Radio.greeting(self, is_low: Bool, favorite: Id?) -> Greeting {
   candidates = @candidates(two_way)
   chosen = repeaters.choose(candidates, favorite)
   appointed = chosen.map(repeater => repeater.id)
-  prove every at in 0..chosen.size {
-    @is_described_by(chosen[at]) and appointed[at] == chosen[at].id
-  }
-
-  prove every neighbor: Id, home: Id {
-    if @covers(neighbor, home) {
-      any candidate in candidates { candidate.id == neighbor and candidate.reaches.has(home) }
-    }
-  }
-
-  prove every neighbor: Id, home: Id {
-    if @covers(neighbor, home) { repeaters.is_covered(home, chosen) }
-  }
-
-  prove every home: Id, kind: Kind {
-    if kind != :backup and repeaters.is_beyond_better(home, kind, candidates) {
-      @is_beyond_backup(home)
-    }
-  }
-
-  prove every home: Id {
-    if repeaters.is_beyond_better(home, :low_battery, candidates) { @is_beyond_all_but_low(home) }
-  }
-
-  prove every home: Id {
-    if repeaters.is_beyond_better(home, :silent, candidates) { @is_beyond_all_but_silent(home) }
-  }
-
-  prove every at in 0..chosen.size, home: Id {
-    if repeaters.depends_on(home, chosen, at) { @depends_on(home, appointed, at) }
-  }
-
+  proof choice_carries_over(self, candidates, chosen, appointed)
   Greeting {
     sender: @id,
     power: @power,
@@ -314,17 +166,6 @@ fn Radio.answers_me(self, other: Id) -> Bool {
   claim result == @is_two_way(other)
 
   @neighbors.get(other) is some(neighbor) and neighbor.greeting.answers(@id)
-}
-
-// Says that `candidate` is a true account of a willing two-way neighbor.
-spec fn Radio.is_described_by(self, candidate: Candidate) -> Bool {
-  @is_two_way(candidate.id)
-    and @neighbors[candidate.id].greeting.power != :unwilling
-    and (candidate.kind == :silent) == @is_silent(candidate.id)
-    and (candidate.kind == :silent
-      or ((candidate.kind == :backup) == @has_backup(candidate.id)
-        and (candidate.kind == :low_battery) == @is_low(candidate.id)))
-    and every home: Id { candidate.reaches.has(home) == @covers(candidate.id, home) }
 }
 
 fn Radio.candidates(self, two_way: [Id]) -> List<Candidate> {

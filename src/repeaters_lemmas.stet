@@ -2,7 +2,7 @@
 part of repeaters
 
 // The rules that `choose` keeps with or without a favorite.
-spec fn is_right_choice(chosen: [Candidate], candidates: [Candidate]) -> Bool {
+pub spec fn is_right_choice(chosen: [Candidate], candidates: [Candidate]) -> Bool {
   (every repeater in chosen { candidates.has(repeater) })
     and (every candidate in candidates {
       every home in candidate.reaches { is_covered(home, chosen) }
