@@ -4,7 +4,7 @@ import ./network { Network, Repeat, Spread }
 import ./repeaters { Id }
 import ./scenario { Scenario }
 import ./supplies { Supplies }
-import ./supply { LowMark }
+import ./supply { Charge, LowMark }
 
 // Says that a message could spread this way, and that every willing radio it reached repeated it.
 spec fn is_flood(net: Network, sender: Id, spread: Spread) -> Bool {
@@ -42,8 +42,8 @@ pub fn flood(net: Network, sender: Id) -> Spread {
 }
 
 pub data Outcome {
-  supplies: Supplies,  // as the last event leaves them
-  reached: Int,        // the homes reached, over all the messages
+  charges: Map<Id, Charge>,  // as the last event leaves them
+  reached: Int,              // the homes reached, over all the messages
 }
 
 // Plays a scenario with flooding and no greetings, to see how long the batteries would last, and
@@ -66,7 +66,7 @@ pub fn replay(plan: Scenario, low_at: LowMark) -> Outcome {
     }
   }
 
-  Outcome { supplies: power, reached }
+  Outcome { charges: power.charges(), reached }
 }
 
 // However a message spreads, it takes no more repeats than flooding.

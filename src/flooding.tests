@@ -1,10 +1,8 @@
-import ./supply { Charge }
-
 // Bo is the only way from Ada to Cy, and each "hi" takes 14s.
 fn charges_after(events: Str) -> List<Charge?> {
   street = "home Ada backup\nhome Bo battery\nhome Cy battery\nlink Bo Ada Cy\ncharge Cy 1h"
-  power = replay(scenario.parse("{street}\n{events}"), 1h).supplies
-  [power.charge(1), power.charge(2)]
+  charges = replay(scenario.parse("{street}\n{events}"), 1h).charges
+  [charges.get(1), charges.get(2)]
 }
 
 test "every willing radio that hears a message pays to repeat it" {

@@ -2,11 +2,11 @@
 import printf
 import unicode
 import ./airtime
+import ./history { Battery, Delivery, Entry, History, Tally, Total }
 import ./misses { Miss }
 import ./radio { Power }
 import ./repeaters { Id }
 import ./scenario { Home, LinkChange }
-import ./simulation { Delivery, Entry, History, Tally }
 import ./supply { Charge }
 
 pub fn write(homes: [Home], history: History) -> Text {
@@ -19,10 +19,11 @@ pub fn write(homes: [Home], history: History) -> Text {
     sections.push(history.entries.map(entry => entry_text(entry, names)).join(""))
   }
 
-  if not history.batteries.is_empty() { sections.push(batteries(history, names)) }
-  (by_repeaters, by_flooding) = total_tallies(history)
-  sections.push(totals(by_repeaters, by_flooding, history.greeting_bytes))
-  if history.reach_from_start is some(reached) and reached != by_flooding.reached {
+  batteries = history.batteries()
+  if not batteries.is_empty() { sections.push(batteries_table(batteries, names)) }
+  (by_repeaters, by_flooding) = history.totals()
+  sections.push(totals_table(by_repeaters, by_flooding))
+  if history.flooded?.reached is some(reached) and reached != by_flooding.messages.reached {
     sections.push(
       "Flooding from the start: {reach_text(reached)}, as batteries go flat at other times\n"
     )
@@ -117,19 +118,12 @@ fn reach_text(reached: Int) -> Text { "{reached.with_noun("home", "homes")} reac
 
 fn airtime_text(bytes: i128) -> Text { "{airtime.seconds(bytes).to_fixed(1)}s" }
 
-fn batteries(history: History, names: Names) -> Text {
-  var repeats = List.filled(names.by_id.size, 0)
-  for entry in history.entries {
-    if entry.happening is :sent(_, _, delivery) {
-      for repeat in delivery.repeats { repeats[repeat.repeater] += 1 }
-    }
-  }
-
+fn batteries_table(batteries: [Battery], names: Names) -> Text {
   var rows: List<List<Text>> = [["Battery", "Repeats", "At the end", "With flooding"]]
-  for battery in history.batteries {
+  for battery in batteries {
     rows.push([
       names.of(battery.home),
-      "{repeats[battery.home]}",
+      "{battery.repeats}",
       charge_text(battery.at_end),
       charge_text(battery.with_flooding),
     ])
@@ -145,33 +139,20 @@ fn charge_text(charge: Charge) -> Text {
   }
 }
 
-// Adds up all the messages, by repeaters and by flooding through the same radios.
-fn total_tallies(history: History) -> (Tally, Tally) {
-  var by_repeaters = Tally {}, by_flooding = Tally {}
-  for entry in history.entries {
-    if entry.happening is :sent(_, _, delivery) {
-      by_repeaters.add(delivery.by_repeaters)
-      by_flooding.add(delivery.by_flooding)
-    }
-  }
-
-  (by_repeaters, by_flooding)
-}
-
-// Flooding needs no greetings, so their airtime counts against the repeaters.
-fn totals(by_repeaters: Tally, by_flooding: Tally, greeting_bytes: i128) -> Text {
+fn totals_table(by_repeaters: Total, by_flooding: Total) -> Text {
+  (repeated, flooded) = (by_repeaters.messages, by_flooding.messages)
   rows: List<List<Text>> = [
     ["Totals", "Repeaters", "Flooding"],
-    ["Homes reached", "{by_repeaters.reached}", "{by_flooding.reached}"],
-    ["Repeats", "{by_repeaters.repeats}", "{by_flooding.repeats}"],
-    ["Repeats on a battery", "{by_repeaters.battery_repeats}", "{by_flooding.battery_repeats}"],
-    ["Message airtime", airtime_text(by_repeaters.bytes), airtime_text(by_flooding.bytes)],
-    ["Greeting airtime", airtime_text(greeting_bytes), airtime_text(0)],
+    ["Homes reached", "{repeated.reached}", "{flooded.reached}"],
+    ["Repeats", "{repeated.repeats}", "{flooded.repeats}"],
+    ["Repeats on a battery", "{repeated.battery_repeats}", "{flooded.battery_repeats}"],
+    ["Message airtime", airtime_text(repeated.bytes), airtime_text(flooded.bytes)],
     [
-      "All airtime",
-      airtime_text(greeting_bytes + by_repeaters.bytes),
-      airtime_text(by_flooding.bytes),
+      "Greeting airtime",
+      airtime_text(by_repeaters.greeting_bytes),
+      airtime_text(by_flooding.greeting_bytes),
     ],
+    ["All airtime", airtime_text(by_repeaters.all_bytes()), airtime_text(by_flooding.all_bytes())],
   ]
   unicode.format_table(rows, [:left, :right, :right])
 }

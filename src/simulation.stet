@@ -1,55 +1,16 @@
 // Plays a scenario on the network, and records what happens.
 import ./airtime
 import ./flooding
-import ./misses { Miss }
-import ./network { Network, Repeat, Spread }
-import ./radio { Power }
+import ./history { Delivery, Entry, Happening, History, Tally }
+import ./misses
+import ./network { Network, Spread }
 import ./repeaters { Id }
-import ./scenario { Action, LinkChange, Scenario }
+import ./scenario { Action, Scenario }
 import ./supplies { Drop, Supplies }
-import ./supply { Charge, Level, LowMark }
+import ./supply { LowMark }
 
 // The time between one greeting from a radio and its next.
 pub type Interval = Duration where it >= 1s, "has to be at least 1s"
-
-// What one way of spreading a message achieved and cost. `bytes` includes the first transmission.
-pub data Tally { reached: Int = 0, repeats: Int = 0, battery_repeats: Int = 0, bytes: Int = 0 }
-
-pub fn Tally.add(edit self, other: Tally) {
-  @reached += other.reached
-  @repeats += other.repeats
-  @battery_repeats += other.battery_repeats
-  @bytes += other.bytes
-}
-
-pub data Delivery {
-  repeats: List<Repeat>,
-  misses: List<(Id, Miss)>,
-  by_repeaters: Tally,
-  by_flooding: Tally,
-}
-
-pub type Happening =
-  | power_set(home: Id, power: Power?)
-  | charge_set(home: Id, charge: Duration)
-  | dropped(home: Id, level: Level)
-  | link_set(LinkChange)
-  | appointed(home: Id, repeaters: List<Id>, before: List<Id>)
-  | sent(sender: Id, text: Text, delivery: Delivery)
-  | not_sent(sender: Id, text: Text)
-
-pub data Entry { time: Duration, happening: Happening }
-
-// How a home's battery ended up, and how it would have with flooding.
-pub data Battery { home: Id, at_end: Charge, with_flooding: Charge }
-
-pub data History {
-  first_repeaters: List<List<Id>> = [],
-  entries: List<Entry> = [],
-  greeting_bytes: i128 = 0,
-  batteries: List<Battery> = [],
-  reach_from_start: Int? = none,  // the homes reached in the run with flooding, if it was played
-}
 
 pub fn run(plan: Scenario, interval: Interval, low_at: LowMark) -> History {
   // The greetings are played up to each event's time before it happens.
@@ -58,25 +19,22 @@ pub fn run(plan: Scenario, interval: Interval, low_at: LowMark) -> History {
   }
 
   var simulation = Simulation.new(plan, interval, low_at)
+  first_repeaters = simulation.appointed
   for event in plan.events {
     simulation.greet_until(event.time)
     simulation.act(event.time, event.action)
   }
 
-  simulation.history.add_flooding(plan, low_at, simulation.supplies.charged_homes())
-  take simulation.history
-}
-
-// Flooding is only played if there's a battery to compare. Otherwise the same radios would be on.
-fn History.add_flooding(edit self, plan: Scenario, low_at: LowMark, charged: [(Id, Charge)]) {
-  if charged.is_empty() { return }
-  flooded = flooding.replay(plan, low_at)
-  @reach_from_start = flooded.reached
-  @batteries = charged.map(((home, at_end)) => Battery {
-    home,
-    at_end,
-    with_flooding: flooded.supplies.charge(home) else panic("both runs give out the same charges"),
-  })
+  // With no charges, a replay would have the same radios on, and so show nothing new.
+  charges = simulation.supplies.charges()
+  flooded: flooding.Outcome? = if charges.is_empty() { none } else { flooding.replay(plan, low_at) }
+  History {
+    first_repeaters,
+    entries: take simulation.entries,
+    greeting_bytes: simulation.greeting_bytes,
+    charges,
+    flooded,
+  }
 }
 
 // The radios take turns to greet, in the order of their ids and spaced evenly over each interval.
@@ -86,7 +44,8 @@ type Simulation {
   interval: Interval,
   appointed: List<List<Id>>,  // each radio's repeaters, as it last announced them
   turns_taken: i128 = 0,
-  history: History,
+  entries: List<Entry> = [],
+  greeting_bytes: i128 = 0,
 }
   claim @turns_taken >= 0
 
@@ -105,13 +64,7 @@ fn Simulation.new(plan: Scenario, interval: Interval, low_at: LowMark) -> Simula
   }
 
   appointed = net.catch_up(power.low_homes())
-  Simulation {
-    network: net,
-    supplies: power,
-    interval,
-    history: History { first_repeaters: appointed },
-    appointed,
-  }
+  Simulation { network: net, supplies: power, interval, appointed }
 }
 
 fn Simulation.turns_per_round(self) -> i128 { @appointed.size }
@@ -154,7 +107,7 @@ fn Simulation.take_round(edit self, due: i128) {
   claim @supplies.time() == @micros_at(@turns_taken - 1)
 
   knowledge_before = @network.knowledge()
-  entries_before = @history.entries.size
+  entries_before = @entries.size
   var bytes = List.filled(@appointed.size, Size(0))
   for turn in 0..@appointed.size {
     invariant @turns_taken == old @turns_taken + turn and @has_schedule_of(old self)
@@ -164,13 +117,13 @@ fn Simulation.take_round(edit self, due: i128) {
     bytes[home] = @take_turn()
   }
 
-  if @network.knowledge() != knowledge_before or @history.entries.size != entries_before { return }
+  if @network.knowledge() != knowledge_before or @entries.size != entries_before { return }
 
   rounds_left = Size((due - @turns_taken) / @turns_per_round())
   proof rounds_take_intervals(self, @turns_taken - 1, rounds_left)
   quiet_rounds = i128(@supplies.skip_rounds(rounds_left, @interval, bytes))
   @turns_taken += quiet_rounds * @turns_per_round()
-  @history.greeting_bytes += quiet_rounds * bytes.sum()
+  @greeting_bytes += quiet_rounds * bytes.sum()
 }
 
 proof fn rounds_take_intervals(simulation: Simulation, turn: Int, rounds: Int) {
@@ -210,8 +163,8 @@ fn Simulation.take_turn(edit self) -> Size {
 
   // Apart from batteries that have dropped by then, what it reports is the appointment of the radio
   // whose turn it is, at that turn's time.
-  claim (old @history.entries).size <= @history.entries.size
-  claim every entry in @history.entries[(old @history.entries).size..] {
+  claim (old @entries).size <= @entries.size
+  claim every entry in @entries[(old @entries).size..] {
     match entry.happening {
       :appointed(home, _, _) => entry.time.micros() == @micros_at(old @turns_taken)
         and home == old @turns_taken % @appointed.size
@@ -226,12 +179,12 @@ fn Simulation.take_turn(edit self) -> Size {
   @record(@supplies.listen_until(edit @network, time))
   greeting = @network.greet(home, @supplies.is_low(home)) else return 0
   bytes = airtime.greeting_bytes(greeting)
-  @history.greeting_bytes += bytes
+  @greeting_bytes += bytes
 
   chosen = greeting.repeaters.sorted()
   if chosen != @appointed[home] {
     before = replace(edit @appointed[home], chosen)
-    @history.entries.push(Entry { time, happening: :appointed(home, chosen, before) })
+    @entries.push(Entry { time, happening: :appointed(home, chosen, before) })
   }
 
   @record(@supplies.transmit(edit @network, home, bytes))
@@ -283,17 +236,17 @@ fn Simulation.act(edit self, time: Duration, action: Action) {
     :wait => return
   }
 
-  @history.entries.push(Entry { time, happening })
+  @entries.push(Entry { time, happening })
   @record(drops)
 }
 
 fn Simulation.record(edit self, drops: [Drop]) {
-  claim @history.entries == old @history.entries + drops.map(entry_for)
+  claim @entries == old @entries + drops.map(entry_for)
   claim @has_schedule_of(old self)
 
   for drop in drops {
     if drop.level == :flat { @appointed[drop.home].clear() }
-    @history.entries.push(entry_for(drop))
+    @entries.push(entry_for(drop))
   }
 }
 

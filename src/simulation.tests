@@ -1,5 +1,9 @@
 import ./links { Link }
-import ./scenario { Event }
+import ./misses { Miss }
+import ./network { Repeat }
+import ./radio { Power }
+import ./scenario { Event, LinkChange }
+import ./supply { Level }
 
 // With a greeting every 4m, Ada greets at 0m, Bo at 1m, Cy at 2m and Di at 3m.
 const diamond = """

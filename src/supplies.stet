@@ -88,13 +88,14 @@ pub fn Supplies.network(self) -> Network {
 // Returns none for a home that has never been given a charge.
 pub fn Supplies.charge(self, home: Id) -> Charge? { @by_home[home].charge_at(@now) }
 
-pub fn Supplies.charged_homes(self) -> List<(Id, Charge)> {
-  var charged = List<(Id, Charge)>()
+// Each home that has ever been given a charge, in order.
+pub fn Supplies.charges(self) -> Map<Id, Charge> {
+  var charges = Map<Id, Charge>()
   for home in 0..@by_home.size {
-    if @charge(home) is some(charge) { charged.push((home, charge)) }
+    if @charge(home) is some(charge) { charges[home] = charge }
   }
 
-  charged
+  charges
 }
 
 pub fn Supplies.is_low(self, home: Id) -> Bool {
