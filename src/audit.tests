@@ -144,19 +144,19 @@ fn Audit.switch_off(edit self, home: Id) {
 fn Audit.check_event(edit self, event: Event) {
   at = stamp(event.time)
   match event.action {
-    :set_power(home, power) => {
+    :change(:set_power(home, power)) => {
       _ = @line_after("{at} {names[home]} ")
       @batteries.set(home, power)
       if power is none { @switch_off(home) }
       @caught_up_at = event.time + 6 * @interval
     }
-    :set_charge(home, charge) => {
+    :change(:set_charge(home, charge)) => {
       @expect_line("{at} {names[home]} gets a charge of {stamp(charge)}")
       @batteries.left[home] = charge
       @chosen_by = event.time + 6 * @interval
       if not @world.is_on(home) { @caught_up_at = @chosen_by }
     }
-    :set_link(change) => {
+    :change(:set_link(change)) => {
       _ = @line_after("{at} ")
       @world.set_link(change.from, change.to, change.link)
       @caught_up_at = event.time + 6 * @interval

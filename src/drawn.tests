@@ -80,7 +80,7 @@ fn add_charges(edit plan: Scenario, interval: Duration, low_at: Duration, edit r
   for at in reverse 0..plan.events.size {
     if rng.below(5) > 0 { continue }
     action: Action =
-      :set_charge(rng.below(plan.homes.size), draw_charge(interval, low_at, edit rng))
+      :change(:set_charge(rng.below(plan.homes.size), draw_charge(interval, low_at, edit rng)))
     plan.events.insert(at + rng.below(2), Event { time: plan.events[at].time, action })
   }
 }
@@ -125,9 +125,9 @@ fn draw_next_time(
 fn draw_action(home_count: Int, edit rng: random.Rng) -> Action {
   home = rng.below(home_count)
   match rng.below(5) {
-    0 => :set_power(home, model.draw_power(edit rng))
+    0 => :change(:set_power(home, model.draw_power(edit rng)))
     1 => if draw_link_change(home_count, edit rng) is some(change) {
-      :set_link(change)
+      :change(:set_link(change))
     } else {
       :wait
     }
@@ -154,9 +154,9 @@ fn file_text(plan: Scenario, edit rng: random.Rng) -> Text {
 
 fn action_text(action: Action) -> Text {
   match action {
-    :set_power(home, power) => "set {names[home]} {power?.name else "off"}"
-    :set_charge(home, charge) => "charge {names[home]} {charge.micros()}us"
-    :set_link(change) => link_text(change)
+    :change(:set_power(home, power)) => "set {names[home]} {power?.name else "off"}"
+    :change(:set_charge(home, charge)) => "charge {names[home]} {charge.micros()}us"
+    :change(:set_link(change)) => link_text(change)
     :send(sender, text) => "send {names[sender]} {text}"
     :wait => "wait"
   }

@@ -54,9 +54,7 @@ pub fn replay(plan: Scenario, low_at: LowMark) -> Outcome {
   for event in plan.events {
     _ = power.listen_until(edit net, event.time)
     match event.action {
-      :set_power(home, setting) => { _ = power.set_power(edit net, home, setting) }
-      :set_charge(home, charge) => power.set_charge(edit net, home, charge)
-      :set_link(change) => net.links.set(change.from, change.to, change.link)
+      :change(change) => { _ = power.apply(edit net, change) }
       :send(sender, text) => if net.power(sender) is not none {
         spread = flood(net, sender)
         reached += spread.reached.size

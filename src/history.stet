@@ -2,9 +2,8 @@
 import ./flooding
 import ./misses { Miss }
 import ./network { Repeat }
-import ./radio { Power }
 import ./repeaters { Id }
-import ./scenario { LinkChange }
+import ./scenario { Change }
 import ./supply { Charge, Level }
 
 // What one way of spreading a message achieved and cost. `bytes` includes the first transmission.
@@ -25,10 +24,8 @@ pub data Delivery {
 }
 
 pub type Happening =
-  | power_set(home: Id, power: Power?)
-  | charge_set(home: Id, charge: Duration)
+  | changed(Change)
   | dropped(home: Id, level: Level)
-  | link_set(LinkChange)
   | appointed(home: Id, repeaters: List<Id>, before: List<Id>)
   | sent(sender: Id, text: Text, delivery: Delivery)
   | not_sent(sender: Id, text: Text)

@@ -91,9 +91,9 @@ pub fn after_flooding(plan: Scenario, low_at: Duration) -> (Meters, Int) {
     meters.listen_until(event.time)
     meters.show(edit world)
     match event.action {
-      :set_power(home, power) => meters.set(home, power)
-      :set_charge(home, charge) => meters.left[home] = charge
-      :set_link(change) => world.set_link(change.from, change.to, change.link)
+      :change(:set_power(home, power)) => meters.set(home, power)
+      :change(:set_charge(home, charge)) => meters.left[home] = charge
+      :change(:set_link(change)) => world.set_link(change.from, change.to, change.link)
       :send(sender, text) => if world.is_on(sender) {
         reached = world.joined_to(sender, (from, to) => world.hears(to, from)).keys()
         total_reached += reached.size

@@ -54,11 +54,13 @@ fn first_repeaters(homes: [Home], history: History, names: Names) -> Text {
 fn entry_text(entry: Entry, names: Names) -> Text {
   stamp = "{clock_text(entry.time)}  "
   lines: List<Text> = match entry.happening {
-    :power_set(home, power) => ["{names.of(home)} {power_text(power)}"]
-    :charge_set(home, charge) => ["{names.of(home)} gets a charge of {clock_text(charge)}"]
+    :changed(:set_power(home, power)) => ["{names.of(home)} {power_text(power)}"]
+    :changed(:set_charge(home, charge)) => [
+      "{names.of(home)} gets a charge of {clock_text(charge)}",
+    ]
+    :changed(:set_link(change)) => [link_text(change, names)]
     :dropped(home, :low) => ["{names.of(home)} runs low"]
     :dropped(home, :flat) => ["{names.of(home)} goes flat"]
-    :link_set(change) => [link_text(change, names)]
     :appointed(home, now, before) => [
       "{names.of(home)} appoints {names.list(now)} (was {names.list(before)})",
     ]

@@ -9,12 +9,13 @@ import ./supply { Lifetime }
 pub data Home { name: Text, power: Power?, charge: Lifetime? = none, favorite: Id? = none }
 pub data LinkChange { from: Id, to: Id, link: Link }
 
-pub type Action =
+// These happen the same way with repeaters as with flooding.
+pub type Change =
   | set_power(home: Id, power: Power?)
   | set_charge(home: Id, charge: Lifetime)
   | set_link(LinkChange)
-  | send(sender: Id, text: Text)
-  | wait
+
+pub type Action = change(Change) | send(sender: Id, text: Text) | wait
 
 pub data Event { time: Duration, action: Action }
 
@@ -87,14 +88,14 @@ fn Parser.read_favorite(edit self, edit line: Line) {
 fn Parser.read_event(edit self, edit line: Line) {
   at = line.time()
   actions: List<Action> = match line.word("an event") {
-    "set" => [:set_power(@read_id(edit line), line.power())]
-    "charge" => [:set_charge(@read_id(edit line), line.lifetime())]
+    "set" => [:change(:set_power(@read_id(edit line), line.power()))]
+    "charge" => [:change(:set_charge(@read_id(edit line), line.lifetime()))]
     "send" => [:send(@read_id(edit line), line.remainder("a message"))]
     "wait" => [:wait]
     keyword => {
       link = link_named(keyword)
         else fail expected("send, set, charge, link, oneway, cut or wait", keyword)
-      @read_links(edit line, link).map(change => Action.set_link(change))
+      @read_links(edit line, link).map(change => Action.change(:set_link(change)))
     }
   }
 

@@ -28,8 +28,8 @@ test "events are put in order of time, and ties keep the file's order" {
     at 0s oneway Bo Ada
     """
   expect parse(three_homes + events).events == [
-    Event { time: 0s, action: :set_link(LinkChange { from: 1, to: 0, link: :one_way }) },
-    Event { time: 5m, action: :set_power(2, :battery) },
+    Event { time: 0s, action: :change(:set_link(LinkChange { from: 1, to: 0, link: :one_way })) },
+    Event { time: 5m, action: :change(:set_power(2, :battery)) },
     Event { time: 5m, action: :send(2, "Water at  #4, ask for Zoë") },
     Event { time: 90m, action: :wait },
   ]
@@ -38,7 +38,7 @@ test "events are put in order of time, and ties keep the file's order" {
 test "a later charge line replaces an earlier one, and one with a time is an event" {
   plan = parse(three_homes + "charge Bo 10h\nat 3m charge Cy 8h\ncharge Bo 1m30s")
   expect plan.homes.map(home => home.charge) == [none, 90s, none]
-  expect plan.events == [Event { time: 3m, action: :set_charge(2, 8h) }]
+  expect plan.events == [Event { time: 3m, action: :change(:set_charge(2, 8h)) }]
 }
 
 test "a later favorite line replaces an earlier one, wherever it comes" {

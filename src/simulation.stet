@@ -198,7 +198,8 @@ fn Simulation.act(edit self, time: Duration, action: Action) {
   claim if Simulation.deliver never called {
     every home in 0..@supplies.home_count() {
       match action {
-        :set_charge(charged, charge) if charged == home => @supplies.charge(home) == :left(charge)
+        :change(:set_charge(charged, charge)) if charged == home =>
+          @supplies.charge(home) == :left(charge)
         else => @supplies.has_lost(old @supplies, home, listening)
       }
     }
@@ -214,18 +215,10 @@ fn Simulation.act(edit self, time: Duration, action: Action) {
   @record(@supplies.listen_until(edit @network, time))
   var drops = List<Drop>()
   happening: Happening = match action {
-    :set_power(home, power) => {
-      drops = @supplies.set_power(edit @network, home, power)
-      if power is none { @appointed[home].clear() }
-      :power_set(home, power)
-    }
-    :set_charge(home, charge) => {
-      @supplies.set_charge(edit @network, home, charge)
-      :charge_set(home, charge)
-    }
-    :set_link(change) => {
-      @network.links.set(change.from, change.to, change.link)
-      :link_set(change)
+    :change(change) => {
+      drops = @supplies.apply(edit @network, change)
+      if change is :set_power(home, none) { @appointed[home].clear() }
+      :changed(change)
     }
     :send(sender, text) if @network.power(sender) is none => :not_sent(sender, text)
     :send(sender, text) => {

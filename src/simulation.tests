@@ -40,7 +40,7 @@ test "a radio that's off sends nothing" {
 
 test "a failed repeater is replaced after missing its greeting at 5m, and forgotten after 13m" {
   expect run_diamond("at 2m set Bo off\nat 1h wait").entries == [
-    Entry { time: 2m, happening: :power_set(1, none) },
+    Entry { time: 2m, happening: :changed(:set_power(1, none)) },
     Entry { time: 7m, happening: :appointed(3, [2], [1]) },
     Entry { time: 8m, happening: :appointed(0, [2], [1]) },
     Entry { time: 18m, happening: :appointed(2, [], [0]) },  // Cy only needed Ada to reach Bo.
@@ -190,7 +190,7 @@ test "a flat radio is off in every way, and starts from scratch with a new charg
 
 test "a new charge for a radio that's on changes nothing that it knows, and needn't run low" {
   expect run_diamond("at 1m charge Cy 30m\nat 20m wait").entries
-    == [Entry { time: 1m, happening: :charge_set(2, 30m) }]
+    == [Entry { time: 1m, happening: :changed(:set_charge(2, 30m)) }]
 }
 
 // Rule 6 promises such a home nothing.
@@ -228,13 +228,13 @@ test "skipping quiet rounds changes nothing" (steps: List<(u8, Step)>) {
   var played = copy plan
   for (minutes, step) in steps {
     action: Action = match step {
-      :set_power(home, power) => :set_power(Id(Int(home)), power)
+      :set_power(home, power) => :change(:set_power(Id(Int(home)), power))
       :set_link(from, to, _) if from == to => :wait
       :set_link(from, to, link) =>
-        :set_link(LinkChange { from: Id(Int(from)), to: Id(Int(to)), link })
+        :change(:set_link(LinkChange { from: Id(Int(from)), to: Id(Int(to)), link }))
       :send(home) => :send(Id(Int(home)), "hi")
       :set_charge(home, length, seconds) =>
-        :set_charge(Id(Int(home)), Int(length) * 1m + (Int(seconds) + 1) * 1s)
+        :change(:set_charge(Id(Int(home)), Int(length) * 1m + (Int(seconds) + 1) * 1s))
     }
 
     for _ in 0..minutes {

@@ -3,7 +3,7 @@ import ./airtime
 import ./network { Network, Repeat }
 import ./radio { Power }
 import ./repeaters { Id }
-import ./scenario { Home }
+import ./scenario { Change, Home }
 import ./supply { Charge, Level, Lifetime, LowMark, Supply, cost_of, levels_ahead }
 
 const end_of_time = 1us * (1 << 60)  // the longest Duration
@@ -113,8 +113,20 @@ pub fn Supplies.low_homes(self) -> Set<Id> {
   low
 }
 
+pub fn Supplies.apply(edit self, edit net: Network, change: Change) -> List<Drop> {
+  proved require @runs(net)
+
+  match change {
+    :set_power(home, setting) => return @set_power(edit net, home, setting)
+    :set_charge(home, charge) => @set_charge(edit net, home, charge)
+    :set_link(pair) => net.links.set(pair.from, pair.to, pair.link)
+  }
+
+  []
+}
+
 // A radio that's set to run on a flat battery goes flat again.
-pub fn Supplies.set_power(edit self, edit net: Network, home: Id, setting: Power?) -> List<Drop> {
+fn Supplies.set_power(edit self, edit net: Network, home: Id, setting: Power?) -> List<Drop> {
   proved require @runs(net)
   claim @runs(net) and @time() == old @time() and @home_count() == old @home_count()
   claim @by_home[home].setting == setting
@@ -125,7 +137,7 @@ pub fn Supplies.set_power(edit self, edit net: Network, home: Id, setting: Power
   if @by_home[home].is_flat_at(@now) { [Drop { time: @now, home, level: :flat }] } else { [] }
 }
 
-pub fn Supplies.set_charge(edit self, edit net: Network, home: Id, charge: Lifetime) {
+fn Supplies.set_charge(edit self, edit net: Network, home: Id, charge: Lifetime) {
   proved require @runs(net)
   claim @runs(net) and @time() == old @time() and @home_count() == old @home_count()
   claim @charge(home) == :left(charge) and @by_home[home].setting == (old @by_home)[home].setting
