@@ -1,9 +1,9 @@
 // Flooding, in which every willing radio repeats each message once. It's what the repeaters are
 // compared with.
+import ./neighborhood { Neighborhood }
 import ./network { Network, Repeat, Spread }
 import ./repeaters { Id }
 import ./scenario { Scenario }
-import ./supplies { Supplies }
 import ./supply { Charge, LowMark }
 
 // Says that a message could spread this way, and that every willing radio it reached repeated it.
@@ -49,22 +49,21 @@ pub data Outcome {
 // Plays a scenario with flooding and no greetings, to see how long the batteries would last, and
 // how far the messages would get.
 pub fn replay(plan: Scenario, low_at: LowMark) -> Outcome {
-  var power = Supplies.new(plan.homes, low_at), net = power.network(), reached = 0
-  for change in plan.links { net.links.set(change.from, change.to, change.link) }
+  var neighborhood = Neighborhood.new(plan, low_at), reached = 0
   for event in plan.events {
-    _ = power.listen_until(edit net, event.time)
+    _ = neighborhood.listen_until(event.time)
     match event.action {
-      :change(change) => { _ = power.apply(edit net, change) }
-      :send(sender, text) => if net.power(sender) is not none {
-        spread = flood(net, sender)
+      :change(change) => { _ = neighborhood.apply(change) }
+      :send(sender, text) => if neighborhood.network.power(sender) is not none {
+        spread = flood(neighborhood.network, sender)
         reached += spread.reached.size
-        _ = power.send(edit net, sender, spread.repeats, text)
+        _ = neighborhood.pay_for_message(sender, spread.repeats, text)
       }
       :wait => {}
     }
   }
 
-  Outcome { charges: power.charges(), reached }
+  Outcome { charges: neighborhood.charges(), reached }
 }
 
 // However a message spreads, it takes no more repeats than flooding.

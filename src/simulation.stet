@@ -1,12 +1,12 @@
-// Plays a scenario on the network, and records what happens.
+// The clock that plays a scenario's greetings and events, and records what happens.
 import ./airtime
 import ./flooding
 import ./history { Delivery, Entry, Happening, History, Tally }
 import ./misses
+import ./neighborhood { Drop, Neighborhood, end_of_time }
 import ./network { Network, Spread }
 import ./repeaters { Id }
 import ./scenario { Action, Scenario }
-import ./supplies { Drop, Supplies }
 import ./supply { LowMark }
 
 // The time between one greeting from a radio and its next.
@@ -26,7 +26,7 @@ pub fn run(plan: Scenario, interval: Interval, low_at: LowMark) -> History {
   }
 
   // With no charges, a replay would have the same radios on, and so show nothing new.
-  charges = simulation.supplies.charges()
+  charges = simulation.neighborhood.charges()
   flooded: flooding.Outcome? = if charges.is_empty() { none } else { flooding.replay(plan, low_at) }
   History {
     first_repeaters,
@@ -39,8 +39,7 @@ pub fn run(plan: Scenario, interval: Interval, low_at: LowMark) -> History {
 
 // The radios take turns to greet, in the order of their ids and spaced evenly over each interval.
 type Simulation {
-  network: Network,
-  supplies: Supplies,
+  neighborhood: Neighborhood,
   interval: Interval,
   appointed: List<List<Id>>,  // each radio's repeaters, as it last announced them
   turns_taken: i128 = 0,
@@ -49,22 +48,13 @@ type Simulation {
 }
   claim @turns_taken >= 0
 
-  // A flat radio is off, so it neither transmits nor hears.
-  claim @supplies.runs(@network)
-
 // The radios have been on for a while when the clock starts, so they already have their repeaters.
 fn Simulation.new(plan: Scenario, interval: Interval, low_at: LowMark) -> Simulation {
-  claim result.network.is_caught_up()
+  claim result.neighborhood.network.is_caught_up()
 
-  power = Supplies.new(plan.homes, low_at)
-  var net = power.network()
-  for change in plan.links { net.links.set(change.from, change.to, change.link) }
-  for id, home in plan.homes {
-    if home.favorite is some(favorite) { net.favorites[id] = favorite }
-  }
-
-  appointed = net.catch_up(power.low_homes())
-  Simulation { network: net, supplies: power, interval, appointed }
+  var neighborhood = Neighborhood.new(plan, low_at)
+  appointed = neighborhood.catch_up()
+  Simulation { neighborhood, interval, appointed }
 }
 
 fn Simulation.turns_per_round(self) -> i128 { @appointed.size }
@@ -75,8 +65,8 @@ spec fn Simulation.micros_at(self, turn: Int) -> Int {
   if @appointed.is_empty() { 0 } else { turn * @interval.micros() / @appointed.size }
 }
 
-// A Duration ends at about 36,000 years, and a later time would be clamped.
-spec fn Simulation.can_time(self, turn: Int) -> Bool { @micros_at(turn) <= 1 << 60 }
+// Says that the turn's time fits in a Duration.
+spec fn Simulation.can_time(self, turn: Int) -> Bool { @micros_at(turn) <= end_of_time.micros() }
 
 spec fn Simulation.has_schedule_of(self, other: Simulation) -> Bool {
   @interval == other.interval and @appointed.size == other.appointed.size
@@ -104,24 +94,26 @@ fn Simulation.take_round(edit self, due: i128) {
   claim old @turns_taken <= @turns_taken <= due and @has_schedule_of(old self)
 
   // The batteries have listened through the rounds that were skipped, too.
-  claim @supplies.time() == @micros_at(@turns_taken - 1)
+  claim @neighborhood.time() == @micros_at(@turns_taken - 1)
 
-  knowledge_before = @network.knowledge()
+  knowledge_before = @neighborhood.network.knowledge()
   entries_before = @entries.size
   var bytes = List.filled(@appointed.size, Size(0))
   for turn in 0..@appointed.size {
     invariant @turns_taken == old @turns_taken + turn and @has_schedule_of(old self)
-    invariant turn == 0 or @supplies.time() == @micros_at(@turns_taken - 1)
+    invariant turn == 0 or @neighborhood.time() == @micros_at(@turns_taken - 1)
 
     home = @next_to_greet()
     bytes[home] = @take_turn()
   }
 
-  if @network.knowledge() != knowledge_before or @entries.size != entries_before { return }
+  if @neighborhood.network.knowledge() != knowledge_before or @entries.size != entries_before {
+    return
+  }
 
   rounds_left = Size((due - @turns_taken) / @turns_per_round())
   proof rounds_take_intervals(self, @turns_taken - 1, rounds_left)
-  quiet_rounds = i128(@supplies.skip_rounds(rounds_left, @interval, bytes))
+  quiet_rounds = i128(@neighborhood.skip_rounds(rounds_left, @interval, bytes))
   @turns_taken += quiet_rounds * @turns_per_round()
   @greeting_bytes += quiet_rounds * bytes.sum()
 }
@@ -143,11 +135,11 @@ fn Simulation.take_turn(edit self) -> Size {
   claim Network.greet.calls.size == 1
   claim before Network.greet(_, greeter, _) { greeter == old @turns_taken % (old @appointed).size }
   claim before Network.greet(_, greeter, is_low) {
-    last Supplies.is_low(_, asked) returned answer and asked == greeter and answer == is_low
+    last Neighborhood.is_low(_, asked) returned answer and asked == greeter and answer == is_low
   }
 
   // Every battery pays for listening until the turn, and the greeter's pays for its greeting too.
-  claim @supplies.time() == @micros_at(old @turns_taken)
+  claim @neighborhood.time() == @micros_at(old @turns_taken)
   claim any Network.greet(_, _, _) returned sent {
     result == match sent {
       some(greeting) => airtime.greeting_bytes(greeting)
@@ -155,10 +147,10 @@ fn Simulation.take_turn(edit self) -> Size {
     }
   }
 
-  claim every home in 0..@supplies.home_count() {
+  claim every home in 0..@neighborhood.home_count() {
     bytes = if home == old @turns_taken % @appointed.size { result } else { 0 }
-    listening = @supplies.time() - (old @supplies).time()
-    @supplies.has_spent(old @supplies, home, listening + supplies.drain_of(bytes))
+    listening = @neighborhood.time() - (old @neighborhood).time()
+    @neighborhood.has_spent(old @neighborhood, home, listening + neighborhood.drain_of(bytes))
   }
 
   // Apart from batteries that have dropped by then, what it reports is the appointment of the radio
@@ -176,8 +168,8 @@ fn Simulation.take_turn(edit self) -> Size {
   home = @next_to_greet()
   time = 1us * Int(@turns_taken * i128(@interval.micros()) / @turns_per_round())
   @turns_taken += 1
-  @record(@supplies.listen_until(edit @network, time))
-  greeting = @network.greet(home, @supplies.is_low(home)) else return 0
+  @record(@neighborhood.listen_until(time))
+  greeting = @neighborhood.greet(home) else return 0
   bytes = airtime.greeting_bytes(greeting)
   @greeting_bytes += bytes
 
@@ -187,43 +179,43 @@ fn Simulation.take_turn(edit self) -> Size {
     @entries.push(Entry { time, happening: :appointed(home, chosen, before) })
   }
 
-  @record(@supplies.transmit(edit @network, home, bytes))
+  @record(@neighborhood.pay_to_transmit(home, bytes))
   bytes
 }
 
 fn Simulation.act(edit self, time: Duration, action: Action) {
   // Every battery pays for listening until the event, and then for its part in any message.
-  spec listening = time.micros() - (old @supplies).time()
-  claim @supplies.time() == time.micros()
+  spec listening = time.micros() - (old @neighborhood).time()
+  claim @neighborhood.time() == time.micros()
   claim if Simulation.deliver never called {
-    every home in 0..@supplies.home_count() {
+    every home in 0..@neighborhood.home_count() {
       match action {
         :change(:set_charge(charged, charge)) if charged == home =>
-          @supplies.charge(home) == :left(charge)
-        else => @supplies.has_lost(old @supplies, home, listening)
+          @neighborhood.charge(home) == :left(charge)
+        else => @neighborhood.has_lost(old @neighborhood, home, listening)
       }
     }
   }
 
   claim every Simulation.deliver(_, sender, text) returned delivery {
-    every home in 0..@supplies.home_count() {
-      share = supplies.share_of(home, sender, delivery.repeats, text)
-      @supplies.has_spent(old @supplies, home, listening + share)
+    every home in 0..@neighborhood.home_count() {
+      share = neighborhood.share_of(home, sender, delivery.repeats, text)
+      @neighborhood.has_spent(old @neighborhood, home, listening + share)
     }
   }
 
-  @record(@supplies.listen_until(edit @network, time))
+  @record(@neighborhood.listen_until(time))
   var drops = List<Drop>()
   happening: Happening = match action {
     :change(change) => {
-      drops = @supplies.apply(edit @network, change)
+      drops = @neighborhood.apply(change)
       if change is :set_power(home, none) { @appointed[home].clear() }
       :changed(change)
     }
-    :send(sender, text) if @network.power(sender) is none => :not_sent(sender, text)
+    :send(sender, text) if @neighborhood.network.power(sender) is none => :not_sent(sender, text)
     :send(sender, text) => {
       delivery = @deliver(sender, text)
-      drops = @supplies.send(edit @network, sender, delivery.repeats, text)
+      drops = @neighborhood.pay_for_message(sender, delivery.repeats, text)
       :sent(sender, text, delivery)
     }
     :wait => return
@@ -254,13 +246,14 @@ fn Simulation.deliver(edit self, sender: Id, text: Str) -> Delivery {
   // Both count every transmission, the first included.
   claim result.by_repeaters.bytes == (1 + result.repeats.size) * airtime.message_bytes(text)
   claim result.by_flooding.bytes
-    == (1 + flooding.flood(old @network, sender).repeats.size) * airtime.message_bytes(text)
+    == (1 + flooding.flood(old @neighborhood.network, sender).repeats.size)
+      * airtime.message_bytes(text)
 
-  flood = flooding.flood(@network, sender)
-  spread = @network.send(sender)
-  proof flooding.flooding_repeats_most(old @network, sender, spread, flood)
+  flood = flooding.flood(@neighborhood.network, sender)
+  spread = @neighborhood.send(sender)
+  proof flooding.flooding_repeats_most(old @neighborhood.network, sender, spread, flood)
   Delivery {
-    misses: misses.explain(@network, sender, spread.reached, flood.reached),
+    misses: misses.explain(@neighborhood.network, sender, spread.reached, flood.reached),
     by_repeaters: @tally(spread, text),
     by_flooding: @tally(flood, text),
     repeats: spread.repeats,
@@ -271,7 +264,9 @@ fn Simulation.tally(self, spread: Spread, text: Str) -> Tally {
   Tally {
     reached: spread.reached.size,
     repeats: spread.repeats.size,
-    battery_repeats: spread.repeats.count(repeat => @network.power(repeat.repeater) == :battery),
+    battery_repeats: spread.repeats.count(
+      repeat => @neighborhood.network.power(repeat.repeater) == :battery
+    ),
     bytes: (1 + spread.repeats.size) * airtime.message_bytes(text),
   }
 }
