@@ -6,27 +6,66 @@ to cover them, preferring homes with backup power. This command simulates a neig
 radios, and shows who repeated what, who missed out and why, and the airtime compared with flooding.
 Give the homes a charge, and it also shows whose battery goes flat, and when.
 
+## A first run
+
+A file lists the homes, the links between them and what happens. This one is examples/street.txt:
+
+    # Ada reaches Di through Bo or through Cy. Ed's radio is off.
+    home Ada battery
+    home Bo  battery
+    home Cy  backup
+    home Di  battery
+    home Ed  off
+    link Ada Bo Cy
+    link Di  Bo Cy Ed
+
+    at 1m send Ada Water at the school
+
+Build the command, and run it on that file:
+
     stet build -o tmp/radios
+    tmp/radios examples/street.txt
+
+It prints this report:
+
+    Home  Power    Repeaters at the start
+    Ada   battery  Cy
+    Bo    battery  Ada
+    Cy    backup   Ada
+    Di    battery  Cy
+    Ed    off      nobody
+
+    0:01:00  Ada sends "Water at the school"
+               repeated by Cy (for Ada)
+               missed by Ed (radio is off)
+               3 homes reached in 0.4s; flooding: 3 homes reached in 0.8s
+
+    Totals                Repeaters  Flooding
+    Homes reached                 3         3
+    Repeats                       1         3
+    Repeats on a battery          0         2
+    Message airtime            0.4s      0.8s
+    Greeting airtime           0.1s      0.0s
+    All airtime                0.5s      0.8s
+
+The first table shows whom each home has appointed to repeat for it when the clock starts. Ada needs
+a repeater to reach Di, and chooses Cy over Bo because Cy has backup power.
+
+Next comes what happened, in order of time. Only Cy repeated Ada's message, and Ed missed it because
+his radio is off. Flooding, in which every willing radio repeats, would have reached the same three
+homes with twice the airtime. A longer run also has a line whenever a home changes its repeaters.
+
+The totals add up the whole run. Flooding needs no greetings, so their airtime counts against the
+repeaters.
+
+## The command
+
+The command reads standard input if you give it no file, and `--help` lists its options. There are
+two longer examples:
+
     tmp/radios examples/power-cut.txt
     tmp/radios --greet-every 15m < examples/power-cut.txt
     tmp/radios examples/batteries.txt
-
-Part of what the first run prints:
-
-    0:25:00  Ada appoints Eve (was Bo, Eve)
-    ...
-    0:35:00  Ada sends "Asking again: does anybody know whether the clinic is open?"
-               repeated by Eve (for Ada), School (for Eve), Hana (for School)
-               missed by Clinic (radio is off)
-               10 homes reached in 1.9s; flooding: 10 homes reached in 4.7s
-    ...
-    Totals                Repeaters  Flooding
-    Homes reached                66        73
-    Repeats                      16        67
-    Repeats on a battery          9        59
-    Message airtime           11.3s     36.0s
-    Greeting airtime          22.4s      0.0s
-    All airtime               33.6s     36.0s
 
 The radios greet every 5 minutes by default. Greeting less often saves airtime, but they take
 longer to notice a change.
@@ -58,17 +97,32 @@ longer to notice a change.
 
 A line ends at LF, CR LF or CR alone, in any mixture, and each counts once in line numbers.
 
-## When a radio fails
+## Choosing repeaters
 
-A neighbor is silent if a radio still remembers it, but has heard no greeting from it since the
-radio's own previous greeting. In choosing repeaters, a radio prefers backup power, then batteries,
-then low batteries, and last silent neighbors, whatever their power. It forgets a neighbor after
-three missed greetings. Avoiding silent neighbors has two limits, and either can cost a message:
+A radio sorts its willing neighbors into four kinds. It prefers backup power, then batteries, then
+low batteries, and last silent neighbors, whatever their power. A neighbor is silent if a radio
+still remembers it, but has heard no greeting from it since the radio's own previous greeting. It
+forgets a neighbor after three missed greetings.
+
+So it takes the radios a while to catch up with a failure, and a message can miss homes meanwhile.
+In examples/power-cut.txt, the clinic goes off after five minutes. These lines are from its report:
+
+    0:25:00  Ada appoints Eve (was Bo, Eve)
+    ...
+    0:35:00  Ada sends "Asking again: does anybody know whether the clinic is open?"
+               repeated by Eve (for Ada), School (for Eve), Hana (for School)
+               missed by Clinic (radio is off)
+               10 homes reached in 1.9s; flooding: 10 homes reached in 4.7s
+    ...
+    All airtime               33.6s     36.0s
+
+Avoiding silent neighbors has two limits, and either can cost a message:
 
 - A radio can't know of a failure until a greeting is missed. So it can still appoint a neighbor
   that has just failed, even in place of one that works.
 - It appoints a silent neighbor for a home that only silent ones reach. It then relies on that one
-  for all the homes that it reaches, and drops any repeater that's left with none of its own.
+  for all the homes that it reaches, and drops any repeater that's left with none of its own, even
+  one that works.
 
 ## Favorites
 
@@ -94,7 +148,7 @@ each byte that it transmits. On backup power or off, it keeps its charge.
 
 A battery is low with an hour or less left, or what `--low-at TIME` gives. Its greetings then say
 so, and its neighbors spare it if they can. At zero it goes flat, and the radio is off until it gets
-a new charge or backup power. Part of what examples/batteries.txt prints:
+a new charge or backup power. These lines are from the report on examples/batteries.txt:
 
     0:17:46  Bo runs low
     0:23:45  Di appoints Cy (was Bo)
@@ -118,10 +172,20 @@ fewer, the report ends with its count, over all the messages:
 A sender that's off or flat in that run reaches nobody, and one that's flat only in the real run
 still sends.
 
-## What's proved, and what's tested
+## Speed
 
-The proofs are about calls that return. That the command always finishes, and never panics, is only
-tested.
+Quiet time is quick, even while batteries drain, but no size of neighborhood is promised to be. At
+least one round of greetings is played in each long gap between events. A year of 2,500 homes takes
+5 to 10 seconds, and draining their batteries for thirty years takes about 4. Very dense
+neighborhoods are slower: 500 homes that each hear 250 took 20 to 30 seconds for 20 messages.
+
+Each battery that runs low or flat costs a few rounds of everyone's greetings, as any other change
+does. With all 2,500 running down over two days, a run took 13 seconds. With each at its own time
+over most of a year, it took 7 minutes.
+
+## What's proved
+
+`stet prove` proves these for every input. The proofs are about calls that return.
 
 ### Proved of each radio
 
@@ -133,12 +197,8 @@ change, those can be wrong for up to six rounds of greetings, and a message can 
 - Only two-way links count toward that, on both hops. Each repeater is a willing, two-way neighbor,
   and the greeting lists as two-way only those neighbors that said they heard this radio list them.
 - Each repeater covers a home that no other one does. The list isn't always the shortest possible.
-- A repeater on a battery covers a home that neither the other repeaters nor any neighbor that has
-  backup power and isn't silent does. So no battery could be spared by appointing those instead.
-- A repeater that said it was low covers a home that neither the other repeaters nor any willing
-  neighbor that's neither low nor silent does.
-- A silent repeater covers a home that neither the other repeaters nor any willing neighbor that
-  isn't silent does.
+- Each repeater covers a home that neither the other repeaters nor any willing neighbor of a better
+  kind does. So no battery could be spared by appointing those instead.
 
 Those hold whatever its favorite is. Two more are proved of choosing repeaters with a favorite:
 
@@ -147,9 +207,6 @@ Those hold whatever its favorite is. Two more are proved of choosing repeaters w
   who joins the list is of a better kind than the favorite.
 - Otherwise the choice is just what it would be with no favorite.
 
-It's only tested that each greeting's choice is made with that home's favorite, and that the other
-repeaters stay wherever the rules above allow it.
-
 While a radio stays on, it repeats a message at most once, never its own, only while it's willing,
 and only for a two-way neighbor that appointed it. It forgets nothing when its power changes, unless
 it goes off.
@@ -157,12 +214,11 @@ it goes off.
 ### Proved of the network
 
 These are about the real links, in a neighborhood of any size and with any favorites
-(src/network.stet).
+(src/network.stet and src/flooding.stet).
 
 - **The radios catch up.** Whatever they believed before, six rounds of greetings in the order of
   the `home` lines, with no change meanwhile, leave every home two hops away covered by a repeater
-  that knows of its appointment. So they have caught up when the clock starts. That they have again
-  six intervals after each later change is only tested.
+  that knows of its appointment. So they have caught up when the clock starts.
 - **A message then gets through.** Once they have caught up, it reaches every home that's joined to
   its sender by two-way links through willing radios.
 - **A battery that turns low costs those homes no message,** even while its neighbors change their
@@ -170,26 +226,22 @@ These are about the real links, in a neighborhood of any size and with any favor
   link or of a radio's power, which includes going flat. It isn't promised while the radios catch
   up with a failure: a low repeater can be dropped for one that has just gone off.
 - **No message takes more airtime than flooding it** through the same radios, even before they have
-  caught up. That leaves out the greetings, which can make the total more than flooding's. The size
-  of a transmission, and the totals, are only tested.
+  caught up. That leaves out the greetings, which can make the total more than flooding's.
 - **Repeaters and flooding are measured alike.** In both, a radio transmits a message at most
   once, and only repeats it if it's willing and has heard it. The homes reached are just those that
   hear a transmission. In flooding, every willing one of them repeats.
 
 ### Proved of the batteries
 
-These are in src/supplies.stet and src/simulation.stet.
+These are in src/neighborhood.stet, src/neighborhood_draining.stet and src/simulation.stet.
 
 - **A radio loses just what it spends.** On its battery, it loses the time that passes and a second
   for each byte that it transmits, down to zero. Otherwise it keeps its charge, unless it's given a
   new one.
-- **Quiet rounds are paid for too.** To save time, the command counts rounds in which nothing changes
-  without playing them. They take charge at those same rates, and no battery runs low or flat in
-  them. That the right number of bytes is counted for each greeting is only tested.
+- **Quiet rounds are paid for too.** To save time, the command counts rounds in which nothing
+  changes without playing them. They take charge at those same rates, and no battery runs low or
+  flat in them.
 - **A flat radio is off,** so it neither transmits nor hears, and every other radio is as it was set.
-
-The charges at the start, the times and order of `runs low` and `goes flat`, the table, and the run
-under flooding with its count of homes reached are only tested.
 
 ### Proved of the command
 
@@ -199,11 +251,25 @@ under flooding with its count of homes reached are only tested.
 - Apart from `--help`, it only exits with 0 if it has printed the whole report. It exits with 3 if
   writing the report or the help fails, other than by a closed pipe.
 
-The rest is only tested: that a good file is accepted and read correctly, whichever line ends it
-uses, that every event in it is carried out in order, that counting quiet rounds gives the same
-result as playing them, and all that the report says, including its lists of repeaters.
+## What's only tested
 
-### Only tested
+Everything else is only tested, by `stet test --scripts`. In particular, none of these is proved:
+
+- The command always finishes, and never panics.
+- A good file is accepted and read correctly, whichever line ends it uses, and every event in it is
+  carried out in order.
+- Each greeting's choice is made with that home's favorite, and its other repeaters stay wherever
+  the rules above allow it.
+- The radios have caught up again six intervals after each change.
+- Each transmission is given the right size, and the right number of bytes is counted for each
+  greeting in a quiet round. Counting those rounds gives the same result as playing them.
+- The batteries start with the right charges, and `runs low` and `goes flat` come at the right times
+  and in the right order.
+- The run that plays the file again with flooding has the right charges and count of homes reached.
+- All that the report says is right, including its lists of repeaters, its reasons for misses, its
+  table of batteries and its totals.
+
+### How it's tested
 
 Drawn files of up to ten homes are played through the command, with several intervals, and with and
 without charges and favorites. Each report is checked against the real links, and against a plain
@@ -229,11 +295,5 @@ while the radios are still catching up (src/network.tests):
   away from its own next greeting on, so long as others reach all the homes that the failed one did.
 
 Mistakes in the file, the report's layout and the exit codes are tested on examples, and
-test/lost-output.sh writes to a full disk. test/large.sh runs 2,500 homes for a year, which takes 5
-to 10 seconds, and again with a favorite for each. Very dense neighborhoods are slower: 500 homes
-that each hear 250 took 20 to 30 seconds for 20 messages.
-
-test/large-batteries.sh drains the 2,500 homes' batteries for thirty years, in about 4 seconds. Each
-battery that runs low or flat costs a few rounds of everyone's greetings, as any other change does.
-With all of them running down over two days, a run took 13 seconds. With each at its own time over
-most of a year, it took 7 minutes.
+test/lost-output.sh writes to a full disk. test/large.sh runs 2,500 homes for a year, and again with
+a favorite for each. test/large-batteries.sh drains their batteries for thirty years.

@@ -2,6 +2,23 @@
 import server/scenarios { run_command }
 import ../main { with_tool }
 
+const readme: [u8] = embed "../../README.md"
+const street: [u8] = embed "../../examples/street.txt"
+
+// Whether README.md has all of `text`, and nothing more, as an indented block after `lead_in`.
+fn is_shown(lead_in: Str, text: Str) -> Bool {
+  block = text.lines().map(line => "    {line}\n").join("").replace("    \n", "\n")
+  readme.utf8_lossy().cut_text("{lead_in}\n\n{block}\n").1 is some(rest)
+    and not rest.starts_with(" ")
+}
+
+test "README.md shows the first example's whole file and whole report" with scenarios {
+  expect is_shown("examples/street.txt:", street.utf8_lossy())
+  with_tool(files: [("examples/street.txt", street)], () => {
+    expect is_shown("It prints this report:", run_command("examples/street.txt").stdout)
+  })
+}
+
 const power_cut: [u8] = embed "../../examples/power-cut.txt"
 
 test "the example prints what README.md shows" with scenarios {
