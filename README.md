@@ -196,9 +196,8 @@ change, those can be wrong for up to six rounds of greetings, and a message can 
 - Its repeaters cover every home two hops away that a willing neighbor reaches.
 - Only two-way links count toward that, on both hops. Each repeater is a willing, two-way neighbor,
   and the greeting lists as two-way only those neighbors that said they heard this radio list them.
-- Each repeater covers a home that no other one does. The list isn't always the shortest possible.
 - Each repeater covers a home that neither the other repeaters nor any willing neighbor of a better
-  kind does. So no battery could be spared by appointing those instead.
+  kind does. So nobody is on the list for nothing, though it isn't always the shortest possible.
 
 Those hold whatever its favorite is. Two more are proved of choosing repeaters with a favorite:
 
@@ -263,8 +262,8 @@ Everything else is only tested, by `stet test --scripts`. In particular, none of
 - The radios have caught up again six intervals after each change.
 - Each transmission is given the right size, and the right number of bytes is counted for each
   greeting in a quiet round. Counting those rounds gives the same result as playing them.
-- The batteries start with the right charges, and `runs low` and `goes flat` come at the right times
-  and in the right order.
+- The batteries start with the right charges, and those that start low are spared from the start.
+- The lines `runs low` and `goes flat` come at the right times, and in the right order.
 - The run that plays the file again with flooding has the right charges and count of homes reached.
 - All that the report says is right, including its lists of repeaters, its reasons for misses, its
   table of batteries and its totals.
